@@ -1,0 +1,33 @@
+// Reads the layout that the synonyms and the nearby places share: a group on each line, with
+// commas between its entries.
+import csv
+import ./problem { Problem }
+import ./words { Word }
+
+pub data Group { line: Int, entries: List<List<Word>> }
+
+pub fn read(text: Str) -> List<Group> {
+  var groups = List<Group>()
+  for index, content in text.lines() {
+    // A comment needs its space, since a line may begin with a place such as "#12 bus".
+    if content.words().first() == "#" { continue }
+
+    line = index + 1
+    rows = csv.rows(content, ',') catch e { fail Problem.from_csv(e, line) }
+
+    // A spreadsheet pads its short rows with empty cells.
+    entries = rows.flatten().filter(cell => not cell.is_blank()).map(cell => words.split(cell))
+    if entries.is_empty() { continue }
+    if entries.size == 1 {
+      fail Problem { line, message: "expected two or more entries, with commas between them" }
+    }
+
+    if entries.any(entry => entry.is_empty()) {
+      fail Problem { line, message: "an entry has no letters or digits" }
+    }
+
+    groups.push(Group { line, entries })
+  }
+
+  groups
+}

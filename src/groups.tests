@@ -1,0 +1,15 @@
+fn sizes(text: Str) -> List<List<Int>> {
+  read(text).map(group => group.entries.map(entry => Int(entry.size)))
+}
+
+test "comments, blank lines and empty cells are skipped" {
+  expect "{sizes("# a \"comment\n\n,,\nbus stop, cafe,,\r\n")}" == "[[2, 1]]"
+}
+
+test "an entry may begin with # or be quoted" {
+  expect "{sizes("#12 bus,\"Hall, east end\"")}" == "[[2, 3]]"
+}
+
+test "a line that isn't a group is refused" {
+  expect read("a, b\n{each("a; b", "a, ?", "a, \"b")}") fails Problem { line: 2, .. }
+}

@@ -1,0 +1,63 @@
+// The words that the clerk says mean the same thing.
+import ./groups
+import ./problem { Problem }
+
+// Maps each listed stem to its meaning, which is the one stem that stands for its whole group.
+pub type Synonyms { meanings: Map<Text, Text> }
+  claim every _, meaning in @meanings { @meanings.has(meaning) }
+
+// Groups that share a stem become one. Otherwise that stem would have two meanings, and swapping it
+// for a synonym could change a ranking.
+pub fn Synonyms.of(groups: [List<Text>]) -> Synonyms {
+  claim every group in groups {
+    every stem in group { result.meaning(stem) == result.meaning(group[0]) }
+  }
+
+  var synonyms = Synonyms { meanings: Map() }
+  for group in groups {
+    for stem in group { synonyms.join(group[0], stem) }
+  }
+
+  synonyms
+}
+
+// A stem that isn't listed means itself.
+pub fn Synonyms.meaning(self, stem: Str) -> Text { @meanings.get(stem) else stem }
+
+pub fn Synonyms.is_listed(self, stem: Str) -> Bool { @meanings.has(stem) }
+
+fn Synonyms.join(edit self, first: Str, second: Str) {
+  // All that meant the same as `second` now means the same as `first`, and nothing else changes.
+  claim every stem: Text {
+    @meaning(stem)
+      == if (old self).meaning(stem) == (old self).meaning(second) {
+        (old self).meaning(first)
+      } else {
+        (old self).meaning(stem)
+      }
+  }
+
+  kept = @meaning(first)
+  dropped = @meaning(second)
+  if kept != dropped and @meanings.has(dropped) {
+    for _, edit meaning in @meanings {
+      if meaning == dropped { meaning = kept }
+    }
+  }
+
+  @meanings[first] = kept
+  @meanings[second] = kept
+}
+
+pub fn read(text: Str) -> Synonyms { Synonyms.of(groups.read(text).map(group => stems_of(group))) }
+
+fn stems_of(group: groups.Group) -> List<Text> {
+  group.entries.map(entry => {
+    [word] = entry else {
+      phrase = entry.map(part => part.spelling).join(" ")
+      fail Problem { line: group.line, message: "a synonym has to be one word, not \"{phrase}\"" }
+    }
+
+    word.stem
+  })
+}
