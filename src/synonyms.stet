@@ -1,6 +1,7 @@
 // The words that the clerk says mean the same thing.
 import ./groups
 import ./problem { Problem }
+import ./words { Word }
 
 // Maps each listed stem to its meaning, which is the one stem that stands for its whole group.
 pub type Synonyms { meanings: Map<Text, Text> }
@@ -23,6 +24,10 @@ pub fn Synonyms.of(groups: [List<Text>]) -> Synonyms {
 
 // A stem that isn't listed means itself.
 pub fn Synonyms.meaning(self, stem: Str) -> Text { @meanings.get(stem) else stem }
+
+pub fn Synonyms.meanings_of(self, words: [Word]) -> List<Text> {
+  words.map(word => @meaning(word.stem))
+}
 
 pub fn Synonyms.is_listed(self, stem: Str) -> Bool { @meanings.has(stem) }
 

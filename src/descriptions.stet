@@ -1,0 +1,76 @@
+// Compares descriptions by the meanings of their words. No spelling reaches this module from a
+// record, so it can't treat a word differently from its synonym.
+import ./synonyms { Synonyms }
+import ./words
+
+pub const max_points = 60
+pub type Points = Int where 0 <= it <= max_points
+
+pub table Kind | weight: Int {
+  filler       | 0
+  color        | 1
+  detail       | 1
+  thing        | 2
+}
+
+const fillers = "a an and are at by containing for found from had has have i in inside is it its "
+  + "lost my of on or pair set some that the this to very was were which with"
+
+const colors = "beige black blue bronze brown gold gray green grey maroon navy orange pink purple "
+  + "red silver tan turquoise violet white yellow"
+
+const details = "big canvas cotton dark denim large leather little long medium metal new old pale "
+  + "plastic rubber short silk small steel striped tiny wooden wool"
+
+// The kinds of the meanings that aren't things.
+pub type Kinds { by_meaning: Map<Text, Kind> }
+
+// A synonym of a color or a detail is one too. A filler that the clerk has listed isn't ignored,
+// since that would hide its whole group.
+pub fn Kinds.new(synonyms: Synonyms) -> Kinds {
+  var by_meaning = Map<Text, Kind>()
+  for word in words.split(fillers) {
+    if not synonyms.is_listed(word.stem) { by_meaning[word.stem] = :filler }
+  }
+
+  for word in words.split(details) { by_meaning[synonyms.meaning(word.stem)] = :detail }
+  for word in words.split(colors) { by_meaning[synonyms.meaning(word.stem)] = :color }
+
+  Kinds { by_meaning }
+}
+
+pub data Term { meaning: Text, kind: Kind }
+
+// Leaves out fillers and repeats.
+pub fn Kinds.terms(self, meanings: [Text]) -> List<Term> {
+  Set.of(meanings)
+    .keys()
+    .map(meaning => Term { meaning, kind: @by_meaning.get(meaning) else :thing })
+    .filter(term => term.kind != :filler)
+}
+
+// A black wallet and a black umbrella share a word, but not a thing.
+pub fn share_a_thing(lost: [Term], found: [Term]) -> Bool {
+  lost.any(term => term.kind == :thing and found.has(term))
+}
+
+// Is true if both name a color, and they have none in common.
+pub fn colors_clash(lost: [Term], found: [Term]) -> Bool {
+  lost.any(term => term.kind == :color)
+    and found.any(term => term.kind == :color)
+    and not lost.any(term => term.kind == :color and found.has(term))
+}
+
+// The points are in proportion to the weight of the shared words, out of all the words in both.
+pub fn points(lost: [Term], found: [Term]) -> Points {
+  total = lost.sum(term => term.kind.weight) + found.sum(term => term.kind.weight)
+  if total == 0 { return 0 }
+
+  shared = shared_weight(lost, found) + shared_weight(found, lost)
+  earned = max_points * shared / total
+  if colors_clash(lost, found) { earned / 2 } else { earned }
+}
+
+fn shared_weight(terms: [Term], others: [Term]) -> Int {
+  terms.sum(term => if others.has(term) { term.kind.weight } else { 0 })
+}
