@@ -1,0 +1,37 @@
+// The places that the clerk says are near one another.
+import ./groups
+import ./synonyms { Synonyms }
+
+// The meanings of the words in a place's name. It's empty if the place isn't known.
+pub type Place = List<Text>
+
+pub table Closeness | points: Int {
+  same              | 25
+  near              | 15
+  elsewhere         | 0
+  unknown           | 0
+}
+
+// Holds the lines that name each place. Nearness doesn't carry from one line to another, or both
+// ends of a long platform would be near each other.
+pub type Nearby { lines: Map<Place, List<Int>> }
+
+pub fn read(text: Str, synonyms: Synonyms) -> Nearby {
+  var lines = Map<Place, List<Int>>()
+  for group in groups.read(text) {
+    for name in group.entries {
+      lines.get_or_insert(synonyms.meanings_of(name), []).push(group.line)
+    }
+  }
+
+  Nearby { lines }
+}
+
+pub fn Nearby.closeness(self, lost: Place, found: Place) -> Closeness {
+  if lost.is_empty() or found.is_empty() { return :unknown }
+  if lost == found { return :same }
+
+  lost_lines = @lines.get(lost) else return :elsewhere
+  found_lines = @lines.get(found) else return :elsewhere
+  if lost_lines.any(line => found_lines.has(line)) { :near } else { :elsewhere }
+}
