@@ -1,0 +1,107 @@
+// Decides what to do with each claim: match it to an item, or hold it for a person to review.
+import ./places { Nearby }
+import ./ranking { Candidate, Facts, Score }
+
+// Two scores are nearly the same if they differ by no more than this.
+pub type Margin = Int where 0 <= it <= 100
+
+pub data Office { claims: List<Facts>, items: List<Facts>, nearby: Nearby, margin: Margin }
+
+pub type Verdict =
+  | no_match
+  | matched                // to the first candidate
+  | near_tie(count: Size)  // between this many of the first candidates
+  | poor_fit
+  | contested(rivals: List<Size>)  // by the claims at these positions
+
+pub data Outcome { candidates: List<Candidate>, verdict: Verdict }
+
+// `at` is the claim's position.
+pub fn Office.decide(self, at: Size) -> Outcome {
+  require at < @claims.size
+
+  claim result.candidates == ranking.rank(@claims[at], @items, @nearby)
+  claim (result.verdict is :no_match) == result.candidates.is_empty()
+
+  // A claim is held as a near tie just when its two best items score nearly the same.
+  claim (result.verdict is :near_tie(_))
+    == (result.candidates is [best, next, ..]
+      and best.score.total() - next.score.total() <= @margin)
+
+  // An item is matched just when it's a good fit, and there's no doubt about it or its owner.
+  claim (result.verdict is :matched)
+    == (result.candidates is [best, ..]
+      and best.score.total() >= 65
+      and best.score.description >= 30
+      and result.verdict is not :near_tie(_)
+      and every other in 0..@claims.size { other == at or @falls_short(other, best.item, best) })
+
+  // No guess: if an item is matched, then no other in the office comes close to it.
+  claim if result.verdict is :matched and result.candidates is [best, ..] {
+    every other in 0..@items.size { other == best.item or @falls_short(at, other, best) }
+  }
+
+  candidates = ranking.rank(@claims[at], @items, @nearby)
+  verdict = @verdict(at, candidates)
+  Outcome { candidates, verdict }
+}
+
+// Is true if this claim and this item fit each other clearly worse than `best` does, or not at all.
+spec fn Office.falls_short(self, at: Int, item: Int, best: Candidate) -> Bool {
+  if ranking.score(@claims[at], @items[item], @nearby) is some(score) {
+    score.total() + @margin < best.score.total()
+  } else {
+    true
+  }
+}
+
+pub proof fn no_item_is_matched_twice(office: Office, one: Size, other: Size) {
+  require one < other < office.claims.size
+
+  spec first = office.decide(one)
+  spec second = office.decide(other)
+  claim if first.verdict is :matched and second.verdict is :matched {
+    first.candidates[0].item != second.candidates[0].item
+  }
+}
+
+fn Office.verdict(self, at: Size, candidates: [Candidate]) -> Verdict {
+  best = candidates.first() else return :no_match
+  if candidates.get(1) is some(next) and @comes_close(next.score, best.score) {
+    return :near_tie(candidates.count(each => @comes_close(each.score, best.score)))
+  }
+
+  if not is_good_fit(best.score) { return :poor_fit }
+
+  rivals = @rivals(at, best)
+  if rivals.is_empty() { :matched } else { :contested(rivals) }
+}
+
+fn Office.comes_close(self, score: Score, best: Score) -> Bool {
+  best.total() - score.total() <= @margin
+}
+
+// The description alone can't earn this total, and place and date can't make up for a description.
+fn is_good_fit(score: Score) -> Bool { score.total() >= 65 and score.description >= 30 }
+
+// Returns the other claims that the item fits nearly as well, or better.
+fn Office.rivals(self, at: Size, best: Candidate) -> List<Size> {
+  require best.item < @items.size
+
+  claim result.is_empty()
+    == every other in 0..@claims.size { other == at or @falls_short(other, best.item, best) }
+
+  var rivals = List<Size>()
+  for other, lost in @claims {
+    invariant rivals.is_empty()
+      == every seen in 0..other { seen == at or @falls_short(seen, best.item, best) }
+
+    if other != at
+        and ranking.score(lost, @items[best.item], @nearby) is some(score)
+        and @comes_close(score, best.score) {
+      rivals.push(other)
+    }
+  }
+
+  rivals
+}
