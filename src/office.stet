@@ -1,11 +1,30 @@
 // Decides what to do with each claim: match it to an item, or hold it for a person to review.
+import ./descriptions { Kinds }
 import ./places { Nearby }
 import ./ranking { Candidate, Facts, Score }
+import ./records { Record }
+import ./synonyms { Synonyms }
 
 // Two scores are nearly the same if they differ by no more than this.
 pub type Margin = Int where 0 <= it <= 100
 
 pub data Office { claims: List<Facts>, items: List<Facts>, nearby: Nearby, margin: Margin }
+
+pub fn Office.new(
+  claims: [Record],
+  items: [Record],
+  synonyms: Synonyms,
+  take nearby: Nearby,
+  margin: Margin,
+) -> Office {
+  kinds = Kinds.new(synonyms)
+  Office {
+    claims: claims.map(record => Facts.of(record, synonyms, kinds)),
+    items: items.map(record => Facts.of(record, synonyms, kinds)),
+    nearby,
+    margin,
+  }
+}
 
 pub type Verdict =
   | no_match
