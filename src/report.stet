@@ -1,0 +1,129 @@
+// Writes what the clerk reads: each claim's verdict, and its items with the reasons for their
+// scores.
+import printf
+import ./descriptions { Term }
+import ./office { Margin, Office, Outcome }
+import ./places { Nearby }
+import ./ranking { Candidate, Score }
+import ./records { Record }
+import ./synonyms { Synonyms }
+
+pub data Inputs { claims: List<Record>, items: List<Record>, synonyms: Synonyms, nearby: Nearby }
+
+// How many items to list for a claim. All that are in a near tie are listed, however many.
+pub type Top = Int where it >= 1
+
+type Report { inputs: read Inputs, office: Office, top: Top }
+
+// Passes the text to `add` a claim at a time, since a long report needn't be held in memory.
+pub fn write<E>(inputs: Inputs, margin: Margin, top: Top, add: fn([u8]) fails E) {
+  office = Office.new(inputs.claims, inputs.items, inputs.synonyms, inputs.nearby, margin)
+  report = Report { inputs, office, top }
+  var matched = 0, held = 0, unmatched = 0
+  for at in 0..office.claims.size {
+    outcome = office.decide(at)
+    match outcome.verdict {
+      :matched => matched += 1
+      :near_tie(_) | :poor_fit | :contested(_) => held += 1
+      :no_match => unmatched += 1
+    }
+
+    // The public writes the descriptions, and they mustn't be able to forge a line of the report.
+    for line in report.claim_lines(at, outcome) { add("{printf.replace_control_chars(line)}\n") }
+    add("\n")
+  }
+
+  total = office.claims.size.with_noun("claim", "claims")
+  add("{total}: {matched} matched, {held} held for review, {unmatched} with no match\n")
+}
+
+fn Report.claim_lines(self, at: Size, outcome: Outcome) -> List<Text> {
+  lost = @inputs.claims[at]
+  place = if lost.place_words.is_empty() { "" } else { " at {lost.place}" }
+  var lines: List<Text> = [
+    "Claim {lost.id}: {lost.description} (lost {lost.date}{place})",
+    "  {@verdict_text(outcome)}",
+  ]
+
+  listed = if outcome.verdict is :near_tie(count) { max(count, @top) } else { @top }
+  for index, candidate in outcome.candidates.first_items(listed) {
+    found = @inputs.items[candidate.item]
+    score = candidate.score
+    lines.push("  {index + 1}. {found.id}, score {score.total()}: {found.description}")
+    lines.push("       description {score.description}: {@description_reason(at, candidate)}")
+    lines.push("       place {score.closeness.points}: {place_reason(lost, found, score)}")
+    lines.push("       date {score.date_points()}: {date_reason(found, score)}")
+  }
+
+  if outcome.candidates.get(listed) is some(next) {
+    lines.push(
+      "  and {outcome.candidates.size - listed} more, scoring {next.score.total()} or less"
+    )
+  }
+
+  lines
+}
+
+fn Report.verdict_text(self, outcome: Outcome) -> Text {
+  match outcome.verdict {
+    :no_match => "NO MATCH: nothing like it has been found on or after that day"
+    :matched => "MATCH: {@best_id(outcome)}"
+    :near_tie(count) => {
+      "REVIEW: the top {count} items are within {@office.margin.with_noun("point", "points")}"
+    }
+    :poor_fit => "REVIEW: the best item, {@best_id(outcome)}, is a poor fit"
+    :contested(rivals) => {
+      ids = rivals.map(rival => @inputs.claims[rival].id).join(", ")
+      "REVIEW: {@best_id(outcome)} may belong to another claim: {ids}"
+    }
+  }
+}
+
+fn Report.best_id(self, outcome: Outcome) -> Text { @inputs.items[outcome.candidates[0].item].id }
+
+fn Report.description_reason(self, at: Size, candidate: Candidate) -> Text {
+  lost = @inputs.claims[at]
+  found = @inputs.items[candidate.item]
+  lost_terms = @office.claims[at].terms
+  found_terms = @office.items[candidate.item].terms
+
+  shared = lost_terms.filter(term => found_terms.has(term)).map(term => {
+    claimed = @spelling(lost, term)
+    logged = @spelling(found, term)
+    if claimed == logged { claimed } else { "{claimed} = {logged}" }
+  })
+
+  var reason = "both say {shared.join(", ")}"
+  reason.add(@unshared("claim", lost, lost_terms, found_terms))
+  reason.add(@unshared("item", found, found_terms, lost_terms))
+  if descriptions.colors_clash(lost_terms, found_terms) { reason.add("; halved, as colors differ") }
+
+  reason
+}
+
+fn Report.unshared(self, side: Str, record: Record, terms: [Term], others: [Term]) -> Text {
+  spellings = terms.filter(term => not others.has(term)).map(term => @spelling(record, term))
+  if spellings.is_empty() { "" } else { "; only the {side} says {spellings.join(", ")}" }
+}
+
+fn Report.spelling(self, record: Record, term: Term) -> Text {
+  word = record.description_words.first_where(
+    each => @inputs.synonyms.meaning(each.stem) == term.meaning
+  ) else panic("a record's terms come from its words")
+  word.spelling
+}
+
+fn place_reason(lost: Record, found: Record, score: Score) -> Text {
+  match score.closeness {
+    :same => "found at {found.place}, the same place"
+    :near => "found at {found.place}, near {lost.place}"
+    :elsewhere => "found at {found.place}, not near {lost.place}"
+    :unknown if found.place_words.is_empty() => "where it was found isn't known"
+    :unknown => "found at {found.place}, but the claim gives no place"
+  }
+}
+
+fn date_reason(found: Record, score: Score) -> Text {
+  if score.days_later == 0 { return "found {found.date}, the same day" }
+  "found {found.date}, {score.days_later.with_noun("day", "days")} later"
+}
