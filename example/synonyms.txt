@@ -1,0 +1,4 @@
+# The words on a line mean the same thing.
+backpack, knapsack, rucksack
+umbrella, brolly
+phone, mobile, cellphone

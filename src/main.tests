@@ -1,0 +1,74 @@
+// These tests run the real main on a simulated machine.
+import server/scenarios { CommandResult, run_command, write_file }
+
+const found_file = """
+  id,description,place,found_on
+  F1,knapsack,Cafe,2027-01-04
+  F2,knapsack,Yard,2027-01-04
+  """
+const claims_file = "id,description,place,lost_on\nC1,backpack,Hall,2027-01-04\n"
+const records_only = "--found found --claims claims"
+const all_files = "{records_only} --synonyms synonyms --nearby nearby"
+
+fn with_tool(scene: fn()) {
+  scenarios.run(main, autostart: false, () => {
+    write_file("found", found_file)
+    write_file("claims", claims_file)
+    write_file("synonyms", "backpack, knapsack\n")
+    write_file("nearby", "Hall, Cafe\n")
+    scene()
+  })
+}
+
+test "the four files make a report" with scenarios {
+  stdout = """
+    Claim C1: backpack (lost 2027-01-04 at Hall)
+      MATCH: F1
+      1. F1, score 90: knapsack
+           description 60: both say backpack = knapsack
+           place 15: found at Cafe, near Hall
+           date 15: found 2027-01-04, the same day
+      and 1 more, scoring 75 or less
+
+    1 claim: 1 matched, 0 held for review, 0 with no match
+
+    """
+
+  with_tool(() => {
+    expect run_command("{all_files} --top 1") == CommandResult { stdout }
+  })
+}
+
+test "the lists are optional, and the margin can be set" with scenarios {
+  with_tool(() => {
+    expect run_command(records_only).stdout.contains("NO MATCH")
+    expect run_command("{records_only} --synonyms synonyms").stdout.contains("REVIEW: the top 2")
+    expect run_command("{all_files} --margin 15").stdout.contains("are within 15 points")
+  })
+}
+
+test "a mistake in any file gives its name and line, and no report" with scenarios {
+  (file, text, message) = each(
+    ("found", claims_file, "line 1: there's no column named found_on"),
+    ("claims", claims_file + ",hat,,2027-01-04", "line 3: the id is blank"),
+    ("synonyms", "tee, t-shirt", "line 1: a synonym has to be one word, not \"t shirt\""),
+    ("nearby", "\nHall", "line 2: expected two or more entries, with commas between them"),
+  )
+
+  with_tool(() => {
+    write_file(file, text)
+    expect run_command(all_files)
+      == CommandResult { exit_code: 1, stderr: "lostmatch: {file}: {message}\n" }
+  })
+}
+
+test "a missing file or a wrong option exits with 2" with scenarios {
+  with_tool(() => {
+    expect run_command("{records_only} --nearby x")
+      == CommandResult { exit_code: 2, stderr: "lostmatch: x: no such file or folder\n" }
+    expect run_command("{records_only} --margin 101") == CommandResult {
+      exit_code: 2,
+      stderr: "lostmatch: --margin must be 0 to 100 (see --help)\n",
+    }
+  })
+}
