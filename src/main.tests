@@ -1,5 +1,6 @@
 // These tests run the real main on a simulated machine.
 import server/scenarios { CommandResult, run_command, write_file }
+import ./model { Entry }
 
 const found_file = """
   id,description,place,found_on
@@ -70,5 +71,40 @@ test "a missing file or a wrong option exits with 2" with scenarios {
       exit_code: 2,
       stderr: "lostmatch: --margin must be 0 to 100 (see --help)\n",
     }
+  })
+}
+
+fn rows(entries: [Entry], id_prefix: Str, swaps_synonyms: Bool) -> Text {
+  var text = ""
+  for at, entry in entries {
+    words = entry.words().map(word => if swaps_synonyms { word.synonym } else { word.name })
+    place = if swaps_synonyms { entry.place.synonym } else { entry.place.text }
+    text.add("{id_prefix}{at},{words.join(" ")},{place},{entry.day.text}\n")
+  }
+
+  text
+}
+
+// Keeps a report's verdicts, and the id and score of each item.
+fn outline_of(printed: Str) -> List<Text> {
+  printed.lines()
+    .filter(line => line.starts_with("  ") and not line.starts_with("   "))
+    .map(line => Text(if line[2].is_digit() { line.cut(':').0.trim() } else { line.trim() }))
+}
+
+test "the report agrees with a plain model, with or without synonyms swapped" (
+  claims: List<Entry>,
+  items: List<Entry>,
+  margin: Margin,
+  swaps: (Bool, Bool),
+) with scenarios {
+  with_tool(() => {
+    write_file("claims", "id,description,place,lost_on\n{rows(claims, "C", swaps.0)}")
+    write_file("found", "id,description,place,found_on\n{rows(items, "F", swaps.1)}")
+    write_file("synonyms", model.synonyms_file)
+    write_file("nearby", model.nearby_file)
+    run = run_command("{all_files} --margin {margin} --top {items.size + 1}")
+    expect run.exit_code == 0
+    expect outline_of(run.stdout) == model.outline(claims, items, margin)
   })
 }

@@ -1,0 +1,110 @@
+// A slow, plain version of README.md's rules, over a small vocabulary so that records often
+// overlap. It calls nothing of the program's.
+
+// `meaning` is what the two lists below make of each word or place.
+pub const synonyms_file = "backpack, knapsack\nrucksack, knapsack\ncrimson, red\ncafe, bistro\n"
+pub const nearby_file = "Hall, Bistro\nCafe, Yard\n"
+
+pub table Word | meaning: Str | weight: Int | is_color: Bool | synonym: Str {
+  backpack     | "bag"        | 2           | false          | "rucksack"
+  knapsack     | "bag"        | 2           | false          | "backpack"
+  rucksacks    | "bag"        | 2           | false          | "knapsack"
+  hat          | "hat"        | 2           | false          | "hat"
+  red          | "red"        | 1           | true           | "crimson"
+  crimson      | "red"        | 1           | true           | "red"
+  blue         | "blue"       | 1           | true           | "blue"
+  small        | "small"      | 1           | false          | "small"
+  the          | ""           | 0           | false          | "the"
+}
+
+pub table Place | text: Str | position: Int? | synonym: Str {
+  hall          | "Hall"    | 0              | "Hall"
+  cafe          | "Cafe"    | 1              | "Bistro"
+  bistro        | "Bistro"  | 1              | "Cafe"
+  yard          | "Yard"    | 2              | "Yard"
+  blank         | ""        | none           | ""
+}
+
+// `number` counts from New Year's Day.
+pub table Day | text: Str    | number: Int {
+  new_year    | "2027-01-01" | 0
+  eve         | "2026-12-31" | -1
+  next        | "2027-01-02" | 1
+  weeks_on    | "2027-01-22" | 21
+  march       | "2027-03-01" | 59
+}
+
+pub data Entry { first: Word, rest: List<Word>, place: Place, day: Day }
+
+pub fn Entry.words(self) -> List<Word> { [@first] + @rest.first_items(3) }
+
+fn Entry.says(self, word: Word) -> Bool { @words().any(each => each.meaning == word.meaning) }
+
+fn description_points(lost: Entry, found: Entry) -> Int {
+  var shared = 0, total = 0
+  for word in [Word.backpack, :hat, :red, :blue, :small] {
+    if lost.says(word) { total += word.weight }
+    if found.says(word) { total += word.weight }
+    if lost.says(word) and found.says(word) { shared += 2 * word.weight }
+  }
+
+  clash = [lost, found].all(entry => entry.words().any(word => word.is_color))
+    and not lost.words().any(word => word.is_color and found.says(word))
+  60 * shared / (total * if clash { 2 } else { 1 })
+}
+
+fn place_points(lost: Place, found: Place) -> Int {
+  one = lost.position else return 0
+  other = found.position else return 0
+  [25, 15, 0][(one - other).abs()]
+}
+
+fn score(lost: Entry, found: Entry) -> Int? {
+  days = found.day.number - lost.day.number
+  if days < 0 or not lost.words().any(word => word.weight == 2 and found.says(word)) { return none }
+
+  date_points = if days >= 30 { 0 } else { 15 - days / 2 }
+  description_points(lost, found) + place_points(lost.place, found.place) + date_points
+}
+
+// Returns each claim's verdict and then its ranking, as the report words them.
+pub fn outline(claims: [Entry], items: [Entry], margin: Int) -> List<Text> {
+  var lines = List<Text>()
+  for at, lost in claims {
+    var ranked = List<(Int, Int)>()
+    for total in reverse 0..101 {
+      for item, found in items {
+        if score(lost, found) == total { ranked.push((item, total)) }
+      }
+    }
+
+    lines.push(verdict(claims, items, at, ranked, margin))
+    for index, (item, total) in ranked { lines.push("{index + 1}. F{item}, score {total}") }
+  }
+
+  lines
+}
+
+fn verdict(claims: [Entry], items: [Entry], at: Int, ranked: [(Int, Int)], margin: Int) -> Text {
+  (item, best) =
+    ranked.first() else return "NO MATCH: nothing like it has been found on or after that day"
+
+  tied = ranked.count(each => each.1 >= best - margin)
+  if tied > 1 {
+    return "REVIEW: the top {tied} items are within {margin.with_noun("point", "points")}"
+  }
+
+  if best < 65 or description_points(claims[at], items[item]) < 30 {
+    return "REVIEW: the best item, F{item}, is a poor fit"
+  }
+
+  var rivals = List<Text>()
+  for other, lost in claims {
+    if other != at and score(lost, items[item]) is some(total) and total >= best - margin {
+      rivals.push("C{other}")
+    }
+  }
+
+  if rivals.is_empty() { return "MATCH: F{item}" }
+  "REVIEW: F{item} may belong to another claim: {rivals.join(", ")}"
+}
