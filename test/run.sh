@@ -1,0 +1,30 @@
+#!/bin/sh
+# Runs the built program, $PROGRAM, on the example files.
+set -eu
+
+example=$(dirname "$0")/../example
+
+run_example() {
+  "$PROGRAM" --found "$example/found.csv" --claims "$example/claims.csv" \
+    --synonyms "$example/synonyms.txt" --nearby "$example/nearby.txt"
+}
+
+run_example > report
+grep -E '^(  [A-Z]|[0-9])' report > verdicts
+diff - verdicts <<END
+  MATCH: F1
+  REVIEW: the top 2 items are within 10 points
+  NO MATCH: nothing like it has been found on or after that day
+3 claims: 1 matched, 1 held for review, 1 with no match
+END
+
+# F2 fits the first claim best, but was found two days before the loss.
+if grep F2 report; then exit 1; fi
+
+# A report that couldn't be written mustn't look like a success.
+if [ -w /dev/full ]; then
+  code=0
+  run_example > /dev/full 2> error || code=$?
+  [ "$code" = 3 ]
+  grep -q 'the report is incomplete' error
+fi

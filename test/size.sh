@@ -1,0 +1,25 @@
+#!/bin/sh
+# Runs the built program, $PROGRAM, on a large office's backlog.
+set -eu
+
+# Prints $1 records with the date column $2, in the month $3.
+records() {
+  awk -v count="$1" -v column="$2" -v month="$3" 'BEGIN {
+    split("black blue red green", colors)
+    print "id,description,place," column
+    for (n = 0; n < count; n++)
+      printf "%d,%s thing%d with tag%d,stop %d,2027-%s-%02d\n",
+        n, colors[n % 4 + 1], n % 97, n, n % 200, month, n % 28 + 1
+  }'
+}
+
+records 20000 found_on 01 > found.csv
+records 1000 lost_on 01 > claims.csv
+awk 'BEGIN { for (n = 0; n < 5000; n++) print "thing" n ", object" n }' > synonyms.txt
+awk 'BEGIN { for (n = 0; n < 199; n++) print "stop " n ", stop " n + 1 }' > nearby.txt
+
+"$PROGRAM" --found found.csv --claims claims.csv --synonyms synonyms.txt --nearby nearby.txt > report
+
+# Each claim has one item with its tag, which has the claim's id.
+awk 'BEGIN { for (n = 0; n < 1000; n++) print "  MATCH: " n }' > expected
+grep '^  [A-Z]' report | diff expected -
