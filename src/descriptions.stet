@@ -19,8 +19,10 @@ const fillers = "a an and are at by containing for found from had has have i in 
 const colors = "beige black blue bronze brown gold gray green grey maroon navy orange pink purple "
   + "red silver tan turquoise violet white yellow"
 
-const details = "big canvas cotton dark denim large leather little long medium metal new old pale "
-  + "plastic rubber short silk small steel striped tiny wooden wool"
+// A word that can also name a thing, such as "light" or the stem of "shorts", doesn't belong here,
+// since that thing could then never be matched.
+const details = "big cotton dark denim large leather little long medium metal new old pale plastic "
+  + "silk small steel striped tiny wooden wool"
 
 // The kinds of the meanings that aren't things.
 pub type Kinds { by_meaning: Map<Text, Kind> }

@@ -39,3 +39,8 @@ test "a color's synonym is a color" {
 test "a filler counts once the clerk lists it" {
   expect points_for("set", "kit", each("set, kit", "kit, set")) == 60
 }
+
+test "a word that can name a thing isn't just a detail" {
+  name = each("shorts", "canvas", "rubber", "light")
+  expect share_a_thing(terms_of("blue {name}"), terms_of(name))
+}
