@@ -33,8 +33,8 @@ pub fn write<E>(inputs: Inputs, margin: Margin, top: Top, add: fn([u8]) fails E)
     add("\n")
   }
 
-  total = office.claims.size.with_noun("claim", "claims")
-  add("{total}: {matched} matched, {held} held for review, {unmatched} with no match\n")
+  add("{office.claims.size.with_noun("claim", "claims")}: {matched.with_commas()} matched, ")
+  add("{held.with_commas()} held for review, {unmatched.with_commas()} with no match\n")
 }
 
 fn Report.claim_lines(self, at: Size, outcome: Outcome) -> List<Text> {

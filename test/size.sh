@@ -23,3 +23,4 @@ awk 'BEGIN { for (n = 0; n < 199; n++) print "stop " n ", stop " n + 1 }' > near
 # Each claim has one item with its tag, which has the claim's id.
 awk 'BEGIN { for (n = 0; n < 1000; n++) print "  MATCH: " n }' > expected
 grep '^  [A-Z]' report | diff expected -
+grep -qx '1,000 claims: 1,000 matched, 0 held for review, 0 with no match' report
