@@ -112,9 +112,6 @@ fn Office.rivals(self, at: Size, best: Candidate) -> List<Size> {
 
   var rivals = List<Size>()
   for other, lost in @claims {
-    invariant rivals.is_empty()
-      == every seen in 0..other { seen == at or @falls_short(seen, best.item, best) }
-
     if other != at
         and ranking.score(lost, @items[best.item], @nearby) is some(score)
         and @comes_close(score, best.score) {

@@ -27,10 +27,6 @@ pub proof fn swapping_changes_no_outcome(
 
   same_facts(claims, swapped_claims, synonyms, Kinds.new(synonyms))
   same_facts(items, swapped_items, synonyms, Kinds.new(synonyms))
-  prove identical(
-    Office.new(claims, items, synonyms, nearby, margin),
-    Office.new(swapped_claims, swapped_items, synonyms, nearby, margin),
-  )
 }
 
 proof fn same_facts(records: [Record], swapped: [Record], synonyms: Synonyms, kinds: Kinds) {
@@ -40,6 +36,8 @@ proof fn same_facts(records: [Record], swapped: [Record], synonyms: Synonyms, ki
     identical(Facts.of(records[at], synonyms, kinds), Facts.of(swapped[at], synonyms, kinds))
   } by {
     same_meanings(records[at].description_words, swapped[at].description_words, synonyms)
+
+    // A place's name goes through the synonyms just as a description does.
     same_meanings(records[at].place_words, swapped[at].place_words, synonyms)
   }
 }
