@@ -14,3 +14,17 @@
 4. Every item that could be mine is ranked, and the best comes first.
 5. One item is never matched to two people.
 6. A record that can't be read stops the run, and is never silently left out.
+
+## Other rules that a user would notice
+- Items with the same score keep the order of their file.
+- A mistake in a file is reported with its line, and then no report is printed. Only the first is.
+- A blank or repeated id, a description with no words and a missing date are mistakes. So is a line
+  of a list with only one entry. Rows whose cells are all blank are skipped.
+- Dates aren't compared with today's, so one in the future is accepted.
+- Nothing is remembered between runs. The clerk removes returned items and settled claims.
+- A blank place is never the same as another, or near one.
+- A word's repeats and the order of words don't count in a description, but they do in a place's name.
+- A hyphen separates words, so "t-shirt" is two, and can't be listed as a synonym.
+- A synonym of a color or a detail is one too. A filler that's listed as a synonym is no longer ignored.
+- A description that names no thing, such as "small and black", matches nothing.
+- Control characters in a record are printed as U+FFFD.
