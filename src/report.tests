@@ -94,3 +94,69 @@ test "a description can't forge a line or control the terminal" {
 test "there may be no claims" {
   expect report_on([], []) == "0 claims: 0 matched, 0 held for review, 0 with no match\n"
 }
+
+test "a scarf isn't matched to a hat" {
+  printed =
+    report_on(["C1,light blue scarf,Hall,2027-01-04"], ["F1,light blue hat,Hall,2027-01-04"])
+  expect printed == """
+    Claim C1: light blue scarf (lost 2027-01-04 at Hall)
+      REVIEW: the best item, F1, may be a different thing
+      1. F1, score 76: light blue hat
+           description 36: both say light, blue; only the claim says scarf; only the item says hat
+           place 25: found at Hall, the same place
+           date 15: found 2027-01-04, the same day
+
+    1 claim: 0 matched, 1 held for review, 0 with no match
+
+    """
+}
+
+// Reports on one claim and one item, which have the same place and day.
+fn report_on_pair(lost: Str, found: Str) -> Text {
+  report_on(["C1,{lost},Hall,2027-01-04"], ["F1,{found},Hall,2027-01-04"])
+}
+
+test "a claim is held if each side names a thing that the other doesn't" {
+  (lost, found, score) = each(
+    ("ladies black gloves", "ladies black umbrella", 76),
+    ("black Samsung phone", "black Samsung charger", 76),
+    ("iPhone 13", "iPhone 15", 70),
+  )
+
+  expect report_on_pair(lost, found)
+    .contains("  REVIEW: the best item, F1, may be a different thing\n  1. F1, score {score}:")
+}
+
+test "one side's extra things, or other details, synonyms and plurals, leave a match" {
+  (lost, found, score) = each(
+    ("black phone", "black phone charger", 85),
+    ("small wallet with cards", "leather wallet", 70),
+    ("small wallet", "leather wallet", 80),
+    ("Nike backpack with keys", "Nike knapsack with key", 100),
+  )
+
+  expect report_on_pair(lost, found).contains("  MATCH: F1\n  1. F1, score {score}:")
+}
+
+test "the other reasons for a review come first, and a different thing is still a rival" {
+  claims = [
+    "C1,light blue scarf,Hall,2027-01-04",
+    "C2,red Nike cap,Hall,2027-01-04",
+    "C3,black Samsung phone,Hall,2027-01-04",
+    "C4,black Samsung charger,Yard,2027-01-04",
+  ]
+
+  items = [
+    "F1,light blue hat,Hall,2027-01-04",
+    "F2,light blue coat,Hall,2027-01-04",
+    "F3,green Nike bottle,Hall,2027-01-04",
+    "F4,black Samsung charger,Hall,2027-01-04",
+  ]
+
+  expect report_on(claims, items).lines().filter(line => line.contains("REVIEW")) == [
+    "  REVIEW: the top 2 items are within 10 points",
+    "  REVIEW: the best item, F3, is a poor fit",
+    "  REVIEW: F4 may belong to another claim: C4",
+    "  REVIEW: F4 may belong to another claim: C3",
+  ]
+}
