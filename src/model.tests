@@ -10,6 +10,8 @@ pub table Word | meaning: Str | weight: Int | is_color: Bool | synonym: Str {
   knapsack     | "bag"        | 2           | false          | "backpack"
   rucksacks    | "bag"        | 2           | false          | "knapsack"
   hat          | "hat"        | 2           | false          | "hat"
+  dress        | "dress"      | 2           | false          | "dress"
+  cd           | "cd"         | 2           | false          | "cd"
   red          | "red"        | 1           | true           | "crimson"
   crimson      | "red"        | 1           | true           | "red"
   blue         | "blue"       | 1           | true           | "blue"
@@ -40,9 +42,13 @@ pub fn Entry.words(self) -> List<Word> { [@first] + @rest.first_items(3) }
 
 fn Entry.says(self, word: Word) -> Bool { @words().any(each => each.meaning == word.meaning) }
 
+fn Entry.has_extra_thing(self, other: Entry) -> Bool {
+  @words().any(word => word.weight == 2 and not other.says(word))
+}
+
 fn description_points(lost: Entry, found: Entry) -> Int {
   var shared = 0, total = 0
-  for word in [Word.backpack, :hat, :red, :blue, :small] {
+  for word in [Word.backpack, :hat, :dress, :cd, :red, :blue, :small] {
     if lost.says(word) { total += word.weight }
     if found.says(word) { total += word.weight }
     if lost.says(word) and found.says(word) { shared += 2 * word.weight }
@@ -105,6 +111,13 @@ fn verdict(claims: [Entry], items: [Entry], at: Int, ranked: [(Int, Int)], margi
     }
   }
 
-  if rivals.is_empty() { return "MATCH: F{item}" }
-  "REVIEW: F{item} may belong to another claim: {rivals.join(", ")}"
+  if not rivals.is_empty() {
+    return "REVIEW: F{item} may belong to another claim: {rivals.join(", ")}"
+  }
+
+  if claims[at].has_extra_thing(items[item]) and items[item].has_extra_thing(claims[at]) {
+    return "REVIEW: the best item, F{item}, may be a different thing"
+  }
+
+  "MATCH: F{item}"
 }

@@ -60,6 +60,12 @@ pub fn Office.decide(self, at: Size) -> Outcome {
     every other in 0..@items.size { other == best.item or @falls_short(at, other, best) }
   }
 
+  // No other kind of object: in a match, one side names all the things that the other does.
+  claim if result.verdict is :matched and result.candidates is [best, ..] {
+    names_every_thing(@claims[at], @items[best.item])
+      or names_every_thing(@items[best.item], @claims[at])
+  }
+
   candidates = ranking.rank(@claims[at], @items, @nearby)
   verdict = @verdict(at, candidates)
   Outcome { candidates, verdict }
@@ -72,6 +78,10 @@ spec fn Office.falls_short(self, at: Int, item: Int, best: Candidate) -> Bool {
   } else {
     true
   }
+}
+
+spec fn names_every_thing(one: Facts, other: Facts) -> Bool {
+  every term in other.terms { term.kind != :thing or one.terms.has(term) }
 }
 
 pub proof fn no_item_is_matched_twice(office: Office, one: Size, other: Size) {
