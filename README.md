@@ -55,7 +55,12 @@ The first that applies is given. The margin is 10 points, or `--margin N`.
 | REVIEW | The second item is within the margin of the best. |
 | REVIEW | The best item is a poor fit: it scores under 65, or under 30 for its description. |
 | REVIEW | Another claim scores the best item higher, or within the margin. |
+| REVIEW | The best item may be a different thing: its description and the claim's each name a thing that the other doesn't. |
 | MATCH | Otherwise. |
+
+Words alone can't always tell what an object is. The last reason for a review holds some true matches,
+such as "wallet with cards" and "wallet with cash". And extra things on just one side aren't a reason,
+so "black phone" still matches "black phone charger".
 
 ## What's proved, and what's tested
 Proved, for any records that have been read:
@@ -63,6 +68,8 @@ Proved, for any records that have been read:
   with the claim is, with the highest score first.
 - Each claim is a near tie just when its top two scores are within the margin, and a match just when
   the table above says so. In a match, no other item is within the margin.
+- A claim is never matched to an item if each names a thing that the other doesn't. It's held for
+  that reason only if no other applies.
 - No item is matched to two claims in one run.
 - The words in a group of synonyms get one meaning, and swapping words of one meaning, in any of the
   records' descriptions or places, changes no ranking, score or verdict.

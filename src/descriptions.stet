@@ -56,6 +56,12 @@ pub fn share_a_thing(lost: [Term], found: [Term]) -> Bool {
   lost.any(term => term.kind == :thing and found.has(term))
 }
 
+// Is true if each names a thing that the other doesn't, like "red Nike cap" and "red Nike bag".
+pub fn things_clash(lost: [Term], found: [Term]) -> Bool {
+  lost.any(term => term.kind == :thing and not found.has(term))
+    and found.any(term => term.kind == :thing and not lost.has(term))
+}
+
 // Is true if both name a color, and they have none in common.
 pub fn colors_clash(lost: [Term], found: [Term]) -> Bool {
   lost.any(term => term.kind == :color)

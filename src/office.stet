@@ -32,6 +32,7 @@ pub type Verdict =
   | near_tie(count: Size)  // between this many of the first candidates
   | poor_fit
   | contested(rivals: List<Size>)  // by the claims at these positions
+  | different_thing                // each description names a thing that the other doesn't
 
 pub data Outcome { candidates: List<Candidate>, verdict: Verdict }
 
@@ -47,8 +48,9 @@ pub fn Office.decide(self, at: Size) -> Outcome {
     == (result.candidates is [best, next, ..]
       and best.score.total() - next.score.total() <= @margin)
 
-  // An item is matched just when it's a good fit, and there's no doubt about it or its owner.
-  claim (result.verdict is :matched)
+  // An item gets past the other reasons for a review just when it's a good fit, and there's no
+  // doubt about it or its owner.
+  claim (result.verdict is :matched | :different_thing)
     == (result.candidates is [best, ..]
       and best.score.total() >= 65
       and best.score.description >= 30
@@ -64,6 +66,12 @@ pub fn Office.decide(self, at: Size) -> Outcome {
   claim if result.verdict is :matched and result.candidates is [best, ..] {
     names_every_thing(@claims[at], @items[best.item])
       or names_every_thing(@items[best.item], @claims[at])
+  }
+
+  // It's held as a different thing only if neither side names all of the other's things.
+  claim if result.verdict is :different_thing and result.candidates is [best, ..] {
+    not names_every_thing(@claims[at], @items[best.item])
+      and not names_every_thing(@items[best.item], @claims[at])
   }
 
   candidates = ranking.rank(@claims[at], @items, @nearby)
@@ -103,7 +111,12 @@ fn Office.verdict(self, at: Size, candidates: [Candidate]) -> Verdict {
   if not is_good_fit(best.score) { return :poor_fit }
 
   rivals = @rivals(at, best)
-  if rivals.is_empty() { :matched } else { :contested(rivals) }
+  if not rivals.is_empty() { return :contested(rivals) }
+  if descriptions.things_clash(@claims[at].terms, @items[best.item].terms) {
+    return :different_thing
+  }
+
+  :matched
 }
 
 fn Office.comes_close(self, score: Score, best: Score) -> Bool {

@@ -24,7 +24,7 @@ pub fn write<E>(inputs: Inputs, margin: Margin, top: Top, add: fn([u8]) fails E)
     outcome = office.decide(at)
     match outcome.verdict {
       :matched => matched += 1
-      :near_tie(_) | :poor_fit | :contested(_) => held += 1
+      :near_tie(_) | :poor_fit | :contested(_) | :different_thing => held += 1
       :no_match => unmatched += 1
     }
 
@@ -76,6 +76,7 @@ fn Report.verdict_text(self, outcome: Outcome) -> Text {
       ids = rivals.map(rival => @inputs.claims[rival].id).join(", ")
       "REVIEW: {@best_id(outcome)} may belong to another claim: {ids}"
     }
+    :different_thing => "REVIEW: the best item, {@best_id(outcome)}, may be a different thing"
   }
 }
 
