@@ -74,6 +74,54 @@ test "a missing file or a wrong option exits with 2" with scenarios {
   })
 }
 
+test "plurals count in places and in both lists, but glasses aren't a glass" with scenarios {
+  stdout = """
+    Claim C1: passes (lost 2027-01-04 at Bus)
+      MATCH: F1
+      1. F1, score 100: permit
+           description 60: both say passes = permit
+           place 25: found at Buses, the same place
+           date 15: found 2027-01-04, the same day
+
+    Claim C2: glasses (lost 2027-01-04 at Hall)
+      NO MATCH: nothing like it has been found on or after that day
+
+    Claim C3: dress (lost 2027-01-04 at Hall)
+      MATCH: F3
+      1. F3, score 90: gown
+           description 60: both say dress = gown
+           place 15: found at Bus, near Hall
+           date 15: found 2027-01-04, the same day
+
+    3 claims: 2 matched, 0 held for review, 1 with no match
+
+    """
+
+  with_tool(() => {
+    write_file(
+      "found",
+      """
+        id,description,place,found_on
+        F1,permit,Buses,2027-01-04
+        F2,glass,Hall,2027-01-04
+        F3,gown,Bus,2027-01-04
+        """,
+    )
+    write_file(
+      "claims",
+      """
+        id,description,place,lost_on
+        C1,passes,Bus,2027-01-04
+        C2,glasses,Hall,2027-01-04
+        C3,dress,Hall,2027-01-04
+        """,
+    )
+    write_file("synonyms", "pass, permit\ndresses, gown\n")
+    write_file("nearby", "Hall, Buses\n")
+    expect run_command(all_files) == CommandResult { stdout }
+  })
+}
+
 fn rows(entries: [Entry], id_prefix: Str, swaps_synonyms: Bool) -> Text {
   var text = ""
   for at, entry in entries {

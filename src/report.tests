@@ -160,3 +160,24 @@ test "the other reasons for a review come first, and a different thing is still 
     "  REVIEW: F4 may belong to another claim: C3",
   ]
 }
+
+test "a noun and its plural are a perfect match" {
+  (noun, plural) = each(
+    ("dress", "dresses"),
+    ("pass", "passes"),
+    ("lens", "lenses"),
+    ("compass", "compasses"),
+    ("thermos", "thermoses"),
+    ("bus", "buses"),
+    ("ID", "IDs"),
+    ("CD", "CDs"),
+    ("TV", "TVs"),
+    ("case", "cases"),
+    ("purse", "purses"),
+  )
+
+  (lost, found) = each((noun, plural), (plural, noun))
+  reason = "description 60: both say {lost.lower_ascii()} = {found.lower_ascii()}\n"
+  expect report_on_pair(lost, found)
+    .contains("  MATCH: F1\n  1. F1, score 100: {found}\n       {reason}")
+}
