@@ -122,11 +122,22 @@ test "plurals count in places and in both lists, but glasses aren't a glass" wit
   })
 }
 
-fn rows(entries: [Entry], id_prefix: Str, swaps_synonyms: Bool) -> Text {
+// How a file writes its words. The model doesn't see this, so it mustn't change the outcome.
+type Wording = plain | synonyms | plurals
+
+fn Wording.pick(self, plain: Str, synonym: Str, plural: Str) -> Text {
+  match self {
+    :plain => plain
+    :synonyms => synonym
+    :plurals => plural
+  }
+}
+
+fn rows(entries: [Entry], id_prefix: Str, wording: Wording) -> Text {
   var text = ""
   for at, entry in entries {
-    words = entry.words().map(word => if swaps_synonyms { word.synonym } else { word.name })
-    place = if swaps_synonyms { entry.place.synonym } else { entry.place.text }
+    words = entry.words().map(word => wording.pick(word.name, word.synonym, word.plural))
+    place = wording.pick(entry.place.text, entry.place.synonym, entry.place.plural)
     text.add("{id_prefix}{at},{words.join(" ")},{place},{entry.day.text}\n")
   }
 
@@ -140,15 +151,15 @@ fn outline_of(printed: Str) -> List<Text> {
     .map(line => Text(if line[2].is_digit() { line.cut(':').0.trim() } else { line.trim() }))
 }
 
-test "the report agrees with a plain model, with or without synonyms swapped" (
+test "the report agrees with a plain model, with or without synonyms and plurals" (
   claims: List<Entry>,
   items: List<Entry>,
   margin: Margin,
-  swaps: (Bool, Bool),
+  wordings: (Wording, Wording),
 ) with scenarios {
   with_tool(() => {
-    write_file("claims", "id,description,place,lost_on\n{rows(claims, "C", swaps.0)}")
-    write_file("found", "id,description,place,found_on\n{rows(items, "F", swaps.1)}")
+    write_file("claims", "id,description,place,lost_on\n{rows(claims, "C", wordings.0)}")
+    write_file("found", "id,description,place,found_on\n{rows(items, "F", wordings.1)}")
     write_file("synonyms", model.synonyms_file)
     write_file("nearby", model.nearby_file)
     run = run_command("{all_files} --margin {margin} --top {items.size + 1}")

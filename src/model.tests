@@ -2,29 +2,31 @@
 // overlap. It calls nothing of the program's.
 
 // `meaning` is what the two lists below make of each word or place.
-pub const synonyms_file = "backpack, knapsack\nrucksack, knapsack\ncrimson, red\ncafe, bistro\n"
-pub const nearby_file = "Hall, Bistro\nCafe, Yard\n"
+pub const synonyms_file =
+  "backpack, knapsack\nrucksack, knapsack\ncrimson, red\ncafe, bistro\ndresses, gown\ndisc, CDs\n"
 
-pub table Word | meaning: Str | weight: Int | is_color: Bool | synonym: Str {
-  backpack     | "bag"        | 2           | false          | "rucksack"
-  knapsack     | "bag"        | 2           | false          | "backpack"
-  rucksacks    | "bag"        | 2           | false          | "knapsack"
-  hat          | "hat"        | 2           | false          | "hat"
-  dress        | "dress"      | 2           | false          | "dress"
-  cd           | "cd"         | 2           | false          | "cd"
-  red          | "red"        | 1           | true           | "crimson"
-  crimson      | "red"        | 1           | true           | "red"
-  blue         | "blue"       | 1           | true           | "blue"
-  small        | "small"      | 1           | false          | "small"
-  the          | ""           | 0           | false          | "the"
+pub const nearby_file = "Hall, Bistro\nCafe, Campuses\n"
+
+pub table Word | meaning: Str | weight: Int | is_color: Bool | synonym: Str | plural: Str {
+  backpack     | "bag"        | 2           | false          | "rucksack"   | "backpacks"
+  knapsack     | "bag"        | 2           | false          | "backpack"   | "knapsacks"
+  rucksacks    | "bag"        | 2           | false          | "knapsack"   | "rucksacks"
+  hat          | "hat"        | 2           | false          | "hat"        | "hats"
+  dress        | "dress"      | 2           | false          | "gown"       | "dresses"
+  cd           | "cd"         | 2           | false          | "disc"       | "CDs"
+  red          | "red"        | 1           | true           | "crimson"    | "reds"
+  crimson      | "red"        | 1           | true           | "red"        | "crimsons"
+  blue         | "blue"       | 1           | true           | "blue"       | "blues"
+  small        | "small"      | 1           | false          | "small"      | "small"
+  the          | ""           | 0           | false          | "the"        | "the"
 }
 
-pub table Place | text: Str | position: Int? | synonym: Str {
-  hall          | "Hall"    | 0              | "Hall"
-  cafe          | "Cafe"    | 1              | "Bistro"
-  bistro        | "Bistro"  | 1              | "Cafe"
-  yard          | "Yard"    | 2              | "Yard"
-  blank         | ""        | none           | ""
+pub table Place | text: Str | position: Int? | synonym: Str | plural: Str {
+  hall          | "Hall"    | 0              | "Hall"       | "Halls"
+  cafe          | "Cafe"    | 1              | "Bistro"     | "Cafes"
+  bistro        | "Bistro"  | 1              | "Cafe"       | "Bistros"
+  campus        | "Campus"  | 2              | "Campus"     | "Campuses"
+  blank         | ""        | none           | ""           | ""
 }
 
 // `number` counts from New Year's Day.

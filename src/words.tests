@@ -28,8 +28,59 @@ test "a plural or a possessive has its noun's stem" {
   expect stem_of(noun) == stem_of(form)
 }
 
+// The forms that README.md covers, for a noun of three or more letters.
+fn plurals_of(noun: Str) -> List<Text> {
+  if noun.ends_with("s") { return ["{noun}es"] }
+
+  var plurals: List<Text> = ["{noun}s"]
+  if ["ch", "sh", "x"].any(ending => noun.ends_with(ending)) { plurals.push("{noun}es") }
+  if noun.strip_suffix("y") is some(start) { plurals.push("{start}ies") }
+  plurals
+}
+
+// These are the parts that endings are made of, so that one noun often looks like another's plural.
+type Part = s | e | se | ss | i | y | ch | sh | x | o | n
+
+test "every plural that README.md covers has its noun's stem" (first: Part, rest: List<Part>) {
+  noun = "zo{first.name}{rest.map(part => Text(part.name)).join("")}"
+  for plural in plurals_of(noun) { expect stem_of(plural) == stem_of(noun) }
+}
+
+// Returns each word of two letters and then `ending` whose stem is changed by adding `suffix`.
+fn short_exceptions(ending: Str, suffix: Str) -> Text {
+  letters = "abcdefghijklmnopqrstuvwxyz".char_list()
+  letters
+    .flat_map(first => letters.map(second => "{first}{second}{ending}"))
+    .filter(noun => stem_of(noun + suffix) != stem_of(noun))
+    .map(noun => noun + suffix)
+    .join(" ")
+}
+
+test "any two letters take -s, unless that spells another word" {
+  expect short_exceptions("", "s") == "ass bus gas has his its mrs was yes"
+}
+
+test "any three letters that end in s take -es, unless that spells another word" {
+  expect short_exceptions("s", "es")
+    == "bases boses cases doses eases elses fuses hoses joses loses muses noses poses rises roses "
+      + "ruses vases vises wises"
+}
+
 test "different things keep different stems" {
-  (one, other) = each(("glass", "glasses"), ("cap", "cape"), ("gas", "ga"))
+  (one, other) = each(
+    ("glass", "glasses"),
+    ("cap", "cape"),
+    ("gas", "ga"),
+    ("case", "ca"),
+    ("base", "bass"),
+    ("use", "us"),
+    ("se", "s"),
+    ("xs", "x"),
+    ("11s", "11"),
+    ("theses", "the"),
+    ("prose", "pro"),
+  )
+
   expect stem_of(one) != stem_of(other)
 }
 
