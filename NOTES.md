@@ -15,6 +15,7 @@
 5. One item is never matched to two people.
 6. A record that can't be read stops the run, and is never silently left out.
 7. I'm never told MATCH when my description and the item's each name a thing that the other doesn't.
+8. Writing a noun as a plural of a form that README.md covers never changes a ranking or a verdict.
 
 ## Other rules that a user would notice
 - Items with the same score keep the order of their file.

@@ -32,8 +32,24 @@ They're all UTF-8, and example/ has one of each. The last two are optional.
 | `--nearby` | On each line, places that are all near one another, with commas between. Lines aren't joined. |
 
 Dates are YYYY-MM-DD, a place may be blank, and other columns are ignored. In the two lists, a line
-that begins with `#` and a space is a comment. Case, accents, punctuation and regular English plurals
-make no difference. List other plurals and spellings as synonyms, as in `scarf, scarves`.
+that begins with `#` and a space is a comment. Case, accents and punctuation make no difference.
+
+## Plurals
+These plurals are the same word as their singulars, in descriptions, in places and in both lists.
+
+| The singular | Its plural | As in |
+|-|-|-|
+| has three or more letters, and doesn't end in s | -s | keys, cases |
+| has three or more letters, and ends in ch, sh or x | -es | watches, boxes |
+| has three or more letters, and ends in y | -ies | batteries |
+| ends in s | -es | dresses, lenses, buses |
+| is two letters, A to Z | -s | IDs, CDs, TVs |
+
+The last two rows leave out a few words that only look like such plurals, which src/words.stet lists.
+So "glasses" stays apart from "glass", "cases" from "CAS", and "gas" from "GA". Spelling can't settle
+every word, and one that isn't listed may be taken for a shorter one, as "GPS" is for "GP" and "dense"
+for "den". All other plurals and spellings must be listed as synonyms, as in `scarf, scarves`,
+`tomato, tomatoes` and `quiz, quizzes`.
 
 ## Scores
 An item is ranked for a claim if it was found on or after the day of the loss, and the descriptions
@@ -74,9 +90,10 @@ Proved, for any records that have been read:
 - The words in a group of synonyms get one meaning, and swapping words of one meaning, in any of the
   records' descriptions or places, changes no ranking, score or verdict.
 
-Only tested: reading the files and refusing bad rows, splitting text into words, which words are
-things, which places are near (synonyms in that list included), the points that each part earns, and
-the printed report. The whole command is compared with a plain model on generated files.
+Only tested: reading the files and refusing bad rows, splitting text into words, recognizing
+plurals, which words are things, which places are near (synonyms in that list included), the points
+that each part earns, and the printed report. The whole command is compared with a plain model on
+generated files.
 
 Every claim is compared with every item. 1,000 claims against 20,000 items take about half a second,
 or 3 seconds if they all describe the same thing.

@@ -35,17 +35,42 @@ fn is_in_word(c: Char) -> Bool {
   unicode.is_letter(c) or unicode.is_digit(c) or is_mark or c == '\''
 }
 
+// These aren't the plurals of their first two letters.
+const words_in_s = "ass bus gas has his its mrs was yes"
+
+// These keep their ending, or "case" would be the same word as "CA", and "prose" as "pro". "glasse"
+// is the stem of "glasses".
+const stems_in_se = "base bose browse case chaise cleanse copse corpse dose ease else erase expose "
+  + "fuse glasse goose hose jose lapse loose lose moose muse nose pose prose rise rose ruse tease "
+  + "tense these use vase vise wise"
+
 // Gives a regular English plural or possessive the same stem as its noun. A stem needn't be a word,
-// so "hoodie" and "hoodies" both become "hoody", and "glasses" stays apart from "glass".
+// so "hoodie" and "hoodies" both become "hoody", and "lens" and "lenses" both become "len".
 pub fn stem_of(spelling: Str) -> Text {
   noun = spelling.trim_suffix("'s").replace("'", "")
-  if noun.size <= 3 or noun.ends_with("ss") { return noun }
+  var stem = without_plural_s(noun)
 
-  singular = noun.trim_suffix("s")
-  if singular.size > 3 and singular.strip_suffix("ie") is some(start) { return "{start}y" }
-  if ["che", "she", "xe"].any(ending => singular.ends_with(ending)) and singular.size > 3 {
-    return singular.trim_suffix("e")
+  // Spelling can't tell "lenses" from "purses", so "purse" loses its ending as "lens" does.
+  while stem.size > 2 and stem.ends_with("se") and not stems_in_se.words().has(stem) {
+    stem = without_plural_s(stem.trim_suffix("e"))
   }
 
-  singular
+  if stem.size > 3 and stem.strip_suffix("ie") is some(start) { return "{start}y" }
+  if ["che", "she", "xe"].any(ending => stem.ends_with(ending)) and stem.size > 3 {
+    return stem.trim_suffix("e")
+  }
+
+  stem
+}
+
+// "IDs" is a plural, but "dress" and an iPhone's "XS" or "11s" aren't.
+fn without_plural_s(word: Str) -> Str {
+  rest = word.strip_suffix("s") else return word
+  is_plural = if rest.size == 2 {
+    rest.bytes.all(byte => byte.is_letter()) and not words_in_s.words().has(word)
+  } else {
+    rest.size > 2 and not rest.ends_with("s")
+  }
+
+  if is_plural { rest } else { word }
 }

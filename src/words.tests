@@ -21,6 +21,10 @@ test "a plural or a possessive has its noun's stem" {
     ("tie", "ties"),
     ("battery", "batteries"),
     ("hoodie", "hoodies"),
+    ("rose", "roses"),
+    ("mousse", "mousses"),
+    ("wineglass", "wineglasses"),
+    ("os", "oses"),
     ("bus", "bus's"),
     ("kings", "king's"),
   )

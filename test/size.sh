@@ -24,3 +24,12 @@ awk 'BEGIN { for (n = 0; n < 199; n++) print "stop " n ", stop " n + 1 }' > near
 awk 'BEGIN { for (n = 0; n < 1000; n++) print "  MATCH: " n }' > expected
 grep '^  [A-Z]' report | diff expected -
 grep -qx '1,000 claims: 1,000 matched, 0 held for review, 0 with no match' report
+
+# The public writes the descriptions, and a huge word that's all plural endings mustn't stall a run.
+awk 'BEGIN {
+  printf "id,description,place,lost_on\nC1,"
+  for (n = 0; n < 2000000; n++) printf "se"
+  print ",,2027-01-01"
+}' > claims.csv
+timeout 60 "$PROGRAM" --found found.csv --claims claims.csv > report
+grep -qx '1 claim: 0 matched, 0 held for review, 1 with no match' report
