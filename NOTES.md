@@ -1,11 +1,7 @@
 # Notes
 
 ## Open questions
-- **Two claims may fit one item.** The spec only speaks of two items that fit one claim, but the harm
-  is the same, so such a claim is held too. So is a claim whose best item is a poor fit.
-- **Can a synonym be a phrase?** The spec says "words", and phrases that overlap ("cell phone",
-  "phone case") could let a swap change a ranking. So an entry of several words is refused.
-- **Do synonyms apply to places?** The spec's rule makes no exception, so they do.
+None.
 
 ## Rules that must always hold
 1. I'm never offered an item that was found before the day I lost mine.
@@ -26,6 +22,8 @@
 - Nothing is remembered between runs. The clerk removes returned items and settled claims.
 - A blank place is never the same as another, or near one.
 - A word's repeats and the order of words don't count in a description, but they do in a place's name.
+- Synonyms apply to the words of a place's name too. An entry of several words is refused, since
+  phrases that overlap ("cell phone", "phone case") could let a swap change a ranking.
 - A hyphen separates words, so "t-shirt" is two, and can't be listed as a synonym.
 - A synonym of a color or a detail is one too. A filler that's listed as a synonym is no longer ignored.
 - A description that names no thing, such as "small and black", matches nothing.
