@@ -42,7 +42,7 @@ These plurals are the same word as their singulars, in descriptions, in places a
 | has three or more letters, and doesn't end in s | -s | keys, cases |
 | has three or more letters, and ends in ch, sh or x | -es | watches, boxes |
 | has three or more letters, and ends in y | -ies | batteries |
-| ends in s | -es | dresses, lenses, buses |
+| has two or more letters, and ends in s | -es | dresses, lenses, buses |
 | is two letters, A to Z | -s | IDs, CDs, TVs |
 
 The last two rows leave out a few words that only look like such plurals, which src/words.stet lists.
