@@ -51,7 +51,6 @@ pub spec fn could_be(lost: Facts, found: Facts) -> Bool {
 // `item` is a position in the list of found items.
 pub data Candidate { item: Size, score: Score }
 
-// Items that score the same stay in the order of their file.
 pub fn rank(lost: Facts, items: [Facts], nearby: Nearby) -> List<Candidate> {
   // No item that was found before the loss is offered.
   claim every offer in result {
@@ -70,6 +69,19 @@ pub fn rank(lost: Facts, items: [Facts], nearby: Nearby) -> List<Candidate> {
   // The best comes first.
   claim every later in 0..result.size {
     every earlier in 0..later { result[earlier].score.total() >= result[later].score.total() }
+  }
+
+  // Items that score the same stay in the order of their file.
+  claim every later in 0..result.size {
+    every earlier in 0..later {
+      result[earlier].score.total() != result[later].score.total()
+        or result[earlier].item < result[later].item
+    }
+  }
+
+  // No item is ranked twice, or it could be held as a near tie with itself.
+  claim every later in 0..result.size {
+    every earlier in 0..later { result[earlier].item != result[later].item }
   }
 
   var candidates = List<Candidate>()
