@@ -48,6 +48,24 @@ pub fn Office.decide(self, at: Size) -> Outcome {
     == (result.candidates is [best, next, ..]
       and best.score.total() - next.score.total() <= @margin)
 
+  // A near tie's count takes in every item that comes close to the best, and no other.
+  claim if result.verdict is :near_tie(count) and result.candidates is [best, ..] {
+    2 <= count <= result.candidates.size and every position, offer in result.candidates {
+      (position < count) == (offer.score.total() + @margin >= best.score.total())
+    }
+  }
+
+  // Short of a near tie, it's a poor fit just when the best item is under either threshold.
+  claim (result.verdict is :poor_fit)
+    == (result.candidates is [best, ..]
+      and result.verdict is not :near_tie(_)
+      and (best.score.total() < 65 or best.score.description < 30))
+
+  // A contested item has rivals, and they're the right ones.
+  claim if result.verdict is :contested(rivals) and result.candidates is [best, ..] {
+    not rivals.is_empty() and @are_the_rivals(rivals, at, best)
+  }
+
   // An item gets past the other reasons for a review just when it's a good fit, and there's no
   // doubt about it or its owner.
   claim (result.verdict is :matched | :different_thing)
@@ -75,6 +93,8 @@ pub fn Office.decide(self, at: Size) -> Outcome {
   }
 
   candidates = ranking.rank(@claims[at], @items, @nearby)
+  proof if candidates is [best, ..] { close_ones_come_first(self, candidates, best.score) }
+
   verdict = @verdict(at, candidates)
   Outcome { candidates, verdict }
 }
@@ -88,6 +108,15 @@ spec fn Office.falls_short(self, at: Int, item: Int, best: Candidate) -> Bool {
   }
 }
 
+// Is true if `rivals` has just the other claims that don't fall short, each once and in order.
+spec fn Office.are_the_rivals(self, rivals: [Size], at: Int, best: Candidate) -> Bool {
+  (every rival in rivals { rival < @claims.size })
+    and (every later in 1..rivals.size { rivals[later - 1] < rivals[later] })
+    and every other in 0..@claims.size {
+      rivals.has(other) == (other != at and not @falls_short(other, best.item, best))
+    }
+}
+
 spec fn names_every_thing(one: Facts, other: Facts) -> Bool {
   every term in other.terms { term.kind != :thing or one.terms.has(term) }
 }
@@ -99,6 +128,22 @@ pub proof fn no_item_is_matched_twice(office: Office, one: Size, other: Size) {
   spec second = office.decide(other)
   claim if first.verdict is :matched and second.verdict is :matched {
     first.candidates[0].item != second.candidates[0].item
+  }
+}
+
+// So counting the items that come close says how far down the ranking they go.
+proof fn close_ones_come_first(office: Office, ranked: [Candidate], best: Score) {
+  require every later in 0..ranked.size {
+    every earlier in 0..later { ranked[earlier].score.total() >= ranked[later].score.total() }
+  }
+
+  claim every position, offer in ranked {
+    office.comes_close(offer.score, best)
+      == (position < ranked.count(each => office.comes_close(each.score, best)))
+  }
+
+  if ranked.size > 0 {
+    close_ones_come_first(office, ranked[..ranked.size - 1], best)
   }
 }
 
@@ -130,6 +175,7 @@ fn is_good_fit(score: Score) -> Bool { score.total() >= 65 and score.description
 fn Office.rivals(self, at: Size, best: Candidate) -> List<Size> {
   require best.item < @items.size
 
+  claim @are_the_rivals(result, at, best)
   claim result.is_empty()
     == every other in 0..@claims.size { other == at or @falls_short(other, best.item, best) }
 
