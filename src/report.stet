@@ -38,6 +38,19 @@ pub fn write<E>(inputs: Inputs, margin: Margin, top: Top, add: fn([u8]) fails E)
 }
 
 fn Report.claim_lines(self, at: Size, outcome: Outcome) -> List<Text> {
+  proved require at < @office.claims.size and outcome == @office.decide(at)
+
+  claim result.size >= 2 and result[1] == "  {@verdict_text(outcome)}"
+
+  // The clerk sees the top items in order, and every other that comes close to the best. Each takes
+  // four lines.
+  claim every position, offer in outcome.candidates {
+    if position < @top
+        or offer.score.total() + @office.margin >= outcome.candidates[0].score.total() {
+      2 + 4 * position < result.size and result[2 + 4 * position] == @item_line(position, offer)
+    }
+  }
+
   lost = @inputs.claims[at]
   place = if lost.place_words.is_empty() { "" } else { " at {lost.place}" }
   var lines: List<Text> = [
@@ -47,9 +60,13 @@ fn Report.claim_lines(self, at: Size, outcome: Outcome) -> List<Text> {
 
   listed = if outcome.verdict is :near_tie(count) { max(count, @top) } else { @top }
   for index, candidate in outcome.candidates.first_items(listed) {
+    invariant lines.size == 2 + 4 * index and every position in 0..index {
+      lines[2 + 4 * position] == @item_line(position, outcome.candidates[position])
+    }
+
     found = @inputs.items[candidate.item]
     score = candidate.score
-    lines.push("  {index + 1}. {found.id}, score {score.total()}: {found.description}")
+    lines.push(@item_line(index, candidate))
     lines.push("       description {score.description}: {@description_reason(at, candidate)}")
     lines.push("       place {score.closeness.points}: {place_reason(lost, found, score)}")
     lines.push("       date {score.date_points()}: {date_reason(found, score)}")
@@ -64,7 +81,21 @@ fn Report.claim_lines(self, at: Size, outcome: Outcome) -> List<Text> {
   lines
 }
 
+fn Report.item_line(self, position: Size, candidate: Candidate) -> Text {
+  found = @inputs.items[candidate.item]
+  "  {position + 1}. {found.id}, score {candidate.score.total()}: {found.description}"
+}
+
 fn Report.verdict_text(self, outcome: Outcome) -> Text {
+  // Only a match is called one, and it names the best item.
+  claim if outcome.verdict is :matched {
+    result == "MATCH: {@inputs.items[outcome.candidates[0].item].id}"
+  } else if outcome.verdict is :no_match {
+    result.starts_with("NO MATCH: ")
+  } else {
+    result.starts_with("REVIEW: ")
+  }
+
   match outcome.verdict {
     :no_match => "NO MATCH: nothing like it has been found on or after that day"
     :matched => "MATCH: {@best_id(outcome)}"
