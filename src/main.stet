@@ -42,6 +42,23 @@ fn load<T: Owned>(file: cli.File?, parse: fn(Str) -> T fails Problem) -> T {
 }
 
 fn run(options: Options) {
+  // A file that can't be read, or has a mistake, stops the run before anything is reported.
+  claim before report.write(_, _, _, _) {
+    io.read_text never failed
+      and places.read never failed
+      and synonyms.read never failed
+      and records.read never failed
+  }
+
+  // The report is on all the records that were read, with the margin that was asked for.
+  claim before report.write(inputs, margin, _, _) {
+    margin == options.margin
+      and (any records.read(_, source) returned read { source == :items and read == inputs.items })
+      and any records.read(_, source) returned read { source == :claims and read == inputs.claims }
+  }
+
+  claim if succeeds { report.write returned _ }
+
   known = load(options.synonyms, text => synonyms.read(text))
   nearby = load(options.nearby, text => places.read(text, known))
   items = load(options.found, text => records.read(text, :items))

@@ -74,6 +74,15 @@ test "a missing file or a wrong option exits with 2" with scenarios {
   })
 }
 
+test "a file that isn't UTF-8 stops the run" with scenarios {
+  file = each("found", "claims", "synonyms", "nearby")
+  with_tool(() => {
+    write_file(file, [u8('c'), 'a', 'f', 0xe9])
+    expect run_command(all_files)
+      == CommandResult { exit_code: 2, stderr: "lostmatch: {file}: it isn't UTF-8 text\n" }
+  })
+}
+
 test "plurals count in places and in both lists, but glasses aren't a glass" with scenarios {
   stdout = """
     Claim C1: passes (lost 2027-01-04 at Bus)

@@ -44,3 +44,44 @@ test "a damaged file is refused or read whole" (position: u16, new_byte: u8) {
   records = read(header + bytes.utf8_lossy(), :items) catch _ { return }
   expect records.size == 2
 }
+
+// What a generated row holds.
+table Content | cells: Str                        | mistake: Str? {
+  plain       | "hat,Hall,2027-01-04"             | none
+  quoted      | "\"hat, 7\"\" brim\",,2027-01-04" | none
+  two_lines   | "\"hat\nF9,bag\",Hall,2027-01-04" | none
+  no_words    | " ,Hall,2027-01-04"               | "the description has no words"
+  id_alone    | ",,"                              | "the description has no words"
+  no_date     | "hat,Hall,"                       | "expected a date as YYYY-MM-DD, not \"\""
+}
+
+type Line = empty | blank_cells | row(id: u8, Content)
+
+test "a file is read whole, or refused at its first bad row" (lines: List<Line>, is_crlf: Bool) {
+  var text = Text(header), ids = List<Text>(), starts = List<Int>()
+  for line in lines {
+    start = text.count("\n") + 1
+    text.add(match line {
+      :empty => ""
+      :blank_cells => " ,,\u{a0},"
+      :row(id, content) => "F{id},{content.cells}"
+    })
+
+    text.add(if is_crlf { "\r\n" } else { "\n" })
+    :row(id, content) = line else continue
+    repeat = ids.find("F{id}").map(at => "the id F{id} is also on line {starts[at]}")
+    if (content.mistake.map(message => Text(message)) else repeat) is some(message) {
+      expect read("{text}F256,bag,Hall,2027-01-04", :items) fails Problem {
+        line: at,
+        message: said,
+      }
+        and at == start
+        and said == message
+      return
+    }
+
+    ids.push("F{id}")
+    starts.push(start)
+    expect read(text, :items).map(record => record.id) == ids
+  }
+}
