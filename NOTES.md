@@ -18,6 +18,7 @@ None.
 - A mistake in a file is reported with its line, and then no report is printed. Only the first is.
 - A blank or repeated id, a description with no words and a missing date are mistakes. So is a line
   of a list with only one entry. Rows whose cells are all blank are skipped.
+- Lines end in LF or CR LF. A file whose lines end in CR alone is refused.
 - Dates aren't compared with today's, so one in the future is accepted.
 - Nothing is remembered between runs. The clerk removes returned items and settled claims.
 - A blank place is never the same as another, or near one.

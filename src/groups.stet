@@ -9,10 +9,18 @@ pub data Group { line: Int, entries: List<List<Word>> }
 pub fn read(text: Str) -> List<Group> {
   var groups = List<Group>()
   for index, content in text.lines() {
-    // A comment needs its space, since a line may begin with a place such as "#12 bus".
-    if content.words().first() == "#" { continue }
-
     line = index + 1
+
+    // A comment needs its space, since a line may begin with a place such as "#12 bus".
+    if content.words().first() == "#" {
+      // A file whose lines end in CR alone is all one line here, and mustn't pass for a comment.
+      if content.trim().has('\r') {
+        fail Problem { line, message: "a CR isn't followed by an LF" }
+      }
+
+      continue
+    }
+
     rows = csv.rows(content, ',') catch e { fail Problem.from_csv(e, line) }
 
     // A spreadsheet pads its short rows with empty cells.

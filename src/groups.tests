@@ -13,3 +13,12 @@ test "an entry may begin with # or be quoted" {
 test "a line that isn't a group is refused" {
   expect read("a, b\n{each("a; b", "a, ?", "a, \"b")}") fails Problem { line: 2, .. }
 }
+
+test "a comment can't hide the lines after it, in a file whose lines end in CR alone" {
+  expect read("# Synonyms\rbag, sack\r") fails Problem {
+    line: 1,
+    message: "a CR isn't followed by an LF",
+  }
+
+  expect "{sizes("# Synonyms\r\nbag, sack\r\n# The end\r")}" == "[[1, 1]]"
+}
