@@ -19,11 +19,14 @@ pub fn split(text: Str) -> List<Word> {
 // Drops case, accents and invisible characters, and makes curly apostrophes straight.
 fn simplify(text: Str) -> Text {
   var plain = ""
-  decomposed = unicode.nfkd(unicode.fold_full(unicode.nfkd(text)))
+
+  // These two signs would be spelled out, and "backpack™" would become "backpacktm".
+  without_signs = text.replace("™", " ").replace("℠", " ")
+  decomposed = unicode.nfkd(unicode.fold_full(unicode.nfkd(without_signs)))
   for c in decomposed.chars {
     is_accent = c is '\u{300}'..='\u{36f}'
     if is_accent or unicode.is_default_ignorable(c) { continue }
-    plain.push_char(if c == '’' { '\'' } else { c })
+    plain.push_char(if c is '’' | 'ʼ' { '\'' } else { c })
   }
 
   unicode.nfc(plain)

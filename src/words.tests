@@ -7,6 +7,26 @@ test "case, accents and punctuation are dropped" {
   expect spellings(" -- ' ") == ""
 }
 
+// A mark that stuck to a word would hide it from the list of synonyms.
+test "every space and punctuation mark but an apostrophe ends a word" {
+  ranges = unicode.category_ranges(each("P", "Z")) else panic("both are categories")
+  for range in ranges.chunks(2) {
+    for code in range[0]..=range[1] {
+      mark = Char.of(u32(code)) else panic("no mark is a surrogate")
+      expected = if mark is '\'' | '’' | '＇' { "bag'hat" } else { "bag hat" }
+      expect spellings("bag{mark}hat") == expected
+    }
+  }
+}
+
+test "a trademark sign isn't part of its word" {
+  expect spellings("Thermos{each("™", "℠", "®", "©")} flask") == "thermos flask"
+}
+
+test "a possessive may have any kind of apostrophe" {
+  expect spellings("child{each("'", "’", "ʼ", "＇")}s") == "child's"
+}
+
 test "words of other scripts stay whole" {
   expect spellings("ЗОНТ, किताब, 가방") == "зонт किताब 가방"
 }
