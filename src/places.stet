@@ -1,5 +1,5 @@
 // The places that the clerk says are near one another.
-import ./groups
+import ./groups { Group }
 import ./synonyms { Synonyms }
 
 // The meanings of the words in a place's name. It's empty if the place isn't known.
@@ -16,15 +16,23 @@ pub table Closeness | points: Int {
 // ends of a long platform would be near each other.
 pub type Nearby { lines: Map<Place, List<Int>> }
 
-pub fn read(text: Str, synonyms: Synonyms) -> Nearby {
+pub fn read(text: Str, synonyms: Synonyms) -> Nearby { Nearby.of(groups.read(text), synonyms) }
+
+pub fn Nearby.of(listed: [Group], synonyms: Synonyms) -> Nearby {
+  Nearby { lines: lines_by_place(listed.map(group => places_in(group, synonyms))) }
+}
+
+pub fn places_in(group: Group, synonyms: Synonyms) -> List<Place> {
+  group.entries.map(name => synonyms.meanings_of(name))
+}
+
+fn lines_by_place(listed: [List<Place>]) -> Map<Place, List<Int>> {
   var lines = Map<Place, List<Int>>()
-  for group in groups.read(text) {
-    for name in group.entries {
-      lines.get_or_insert(synonyms.meanings_of(name), []).push(group.line)
-    }
+  for line, places in listed {
+    for place in places { lines.get_or_insert(place, []).push(line) }
   }
 
-  Nearby { lines }
+  lines
 }
 
 pub fn Nearby.closeness(self, lost: Place, found: Place) -> Closeness {

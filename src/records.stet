@@ -15,6 +15,13 @@ pub data Record {
   date: time.Date,
 }
 
+pub spec fn Record.has_its_own_words(self) -> Bool {
+  words.split(@description) returns _
+    and words.split(@place) returns _
+    and @description_words == words.split(@description)
+    and @place_words == words.split(@place)
+}
+
 // The date columns differ so that the two files can't be swapped, which would reverse the rule
 // about dates.
 pub table Source | date_column: Str {
@@ -29,6 +36,10 @@ pub fn read(text: Str, source: Source) -> List<Record> {
     rows_of(text) is [header, ..] and are_records_of(result, header, rows_of(text)[1..], source)
   }
 
+  claim if succeeds {
+    every record in result { record.has_its_own_words() }
+  }
+
   // An id names just one record.
   claim if succeeds { result.all_distinct(record => record.id) }
 
@@ -38,6 +49,10 @@ pub fn read(text: Str, source: Source) -> List<Record> {
 fn read_rows(text: Str, source: Source) -> List<Record> {
   claim if succeeds {
     rows_of(text) is [header, ..] and are_records_of(result, header, rows_of(text)[1..], source)
+  }
+
+  claim if succeeds {
+    every record in result { record.has_its_own_words() }
   }
 
   claim if succeeds { result.all_distinct(record => record.id) }
@@ -51,7 +66,7 @@ fn read_rows(text: Str, source: Source) -> List<Record> {
     invariant are_headings(header, reader.names)
     invariant done + csv.table_of(reader.remaining(), ',') == rows_of(text)[1..]
     invariant are_records_of(records, header, done, source)
-    invariant every record in records { lines_by_id.has(record.id) }
+    invariant every record in records { lines_by_id.has(record.id) and record.has_its_own_words() }
     invariant records.all_distinct(record => record.id)
 
     spec row = rows_of(text)[1 + done.size]
@@ -145,8 +160,6 @@ spec fn is_record_of(record: Record, header: [List<u8>], row: [List<u8>], source
     and has_cell(header, row, "description", record.description)
     and has_cell(header, row, "place", record.place)
     and has_cell(header, row, source.date_column, time.date_text(record.date))
-    and record.description_words == words.split(record.description)
-    and record.place_words == words.split(record.place)
 }
 
 // Is true if `value` is the row's cell in this column, without the spaces around it.

@@ -1,5 +1,6 @@
 // The proof that swapping words for their synonyms never changes a ranking or a verdict.
 import ./descriptions { Kinds }
+import ./groups { Group }
 import ./office { Margin, Office }
 import ./places { Nearby }
 import ./ranking { Facts }
@@ -29,6 +30,95 @@ pub proof fn swapping_changes_no_outcome(
   same_facts(items, swapped_items, synonyms, Kinds.new(synonyms))
 }
 
+// The same holds of the descriptions and places as they're typed in the two files.
+pub proof fn retyping_changes_no_outcome(
+  claims: [Record],
+  retyped_claims: [Record],
+  items: [Record],
+  retyped_items: [Record],
+  synonyms: Synonyms,
+  nearby: Nearby,
+  margin: Margin,
+  at: Size,
+) {
+  require cells_agree(claims, retyped_claims, synonyms)
+  require cells_agree(items, retyped_items, synonyms)
+  require at < claims.size
+
+  claim Office.new(claims, items, synonyms, nearby, margin).decide(at)
+    == Office.new(retyped_claims, retyped_items, synonyms, nearby, margin).decide(at)
+
+  retyped_records_agree(claims, retyped_claims, synonyms)
+  retyped_records_agree(items, retyped_items, synonyms)
+  swapping_changes_no_outcome(
+    claims, retyped_claims, items, retyped_items, synonyms, nearby, margin, at,
+  )
+}
+
+// Swapping words in the list of nearby places changes nothing either.
+pub proof fn swapping_keeps_places_near(lines: [Group], swapped: [Group], synonyms: Synonyms) {
+  require lines.size == swapped.size
+  require every at in 0..lines.size {
+    entries_agree(lines[at].entries, swapped[at].entries, synonyms)
+  }
+
+  claim identical(Nearby.of(lines, synonyms), Nearby.of(swapped, synonyms))
+
+  prove every at in 0..lines.size {
+    identical(places.places_in(lines[at], synonyms), places.places_in(swapped[at], synonyms))
+  } by {
+    same_places(lines[at], swapped[at], synonyms)
+  }
+}
+
+proof fn same_places(line: Group, swapped: Group, synonyms: Synonyms) {
+  require entries_agree(line.entries, swapped.entries, synonyms)
+
+  claim identical(places.places_in(line, synonyms), places.places_in(swapped, synonyms))
+
+  prove every at in 0..line.entries.size {
+    identical(synonyms.meanings_of(line.entries[at]), synonyms.meanings_of(swapped.entries[at]))
+  } by {
+    same_meanings(line.entries[at], swapped.entries[at], synonyms)
+  }
+}
+
+proof fn retyped_records_agree(typed: [Record], retyped: [Record], synonyms: Synonyms) {
+  require cells_agree(typed, retyped, synonyms)
+
+  claim records_agree(typed, retyped, synonyms)
+
+  prove every at in 0..typed.size {
+    words_agree(typed[at].description_words, retyped[at].description_words, synonyms)
+      and words_agree(typed[at].place_words, retyped[at].place_words, synonyms)
+  } by {
+    split_texts_agree(typed[at].description, retyped[at].description, synonyms)
+    split_texts_agree(typed[at].place, retyped[at].place, synonyms)
+  }
+}
+
+proof fn split_texts_agree(text: Str, swapped: Str, synonyms: Synonyms) {
+  require texts_agree(text, swapped, synonyms)
+
+  claim words_agree(words.split(text), words.split(swapped), synonyms)
+
+  spec parts = words.pieces(text).map(piece => words.words_in(piece))
+  spec others = words.pieces(swapped).map(piece => words.words_in(piece))
+  flat_map_same(words.pieces(text), piece => words.words_in(piece), parts, part => part)
+  flat_map_same(words.pieces(swapped), piece => words.words_in(piece), others, part => part)
+  joined_words_agree(parts, others, synonyms)
+}
+
+proof fn joined_words_agree(pieces: [List<Word>], swapped: [List<Word>], synonyms: Synonyms) {
+  require entries_agree(pieces, swapped, synonyms)
+
+  claim words_agree(pieces.flat_map(piece => piece), swapped.flat_map(piece => piece), synonyms)
+
+  if pieces.size > 0 {
+    joined_words_agree(pieces[..pieces.size - 1], swapped[..pieces.size - 1], synonyms)
+  }
+}
+
 proof fn same_facts(records: [Record], swapped: [Record], synonyms: Synonyms, kinds: Kinds) {
   require records_agree(records, swapped, synonyms)
 
@@ -48,6 +138,33 @@ proof fn same_meanings(words: [Word], swapped: [Word], synonyms: Synonyms) {
   claim identical(synonyms.meanings_of(words), synonyms.meanings_of(swapped))
 }
 
+// `records.read` claims that each record has its own words.
+spec fn cells_agree(typed: [Record], retyped: [Record], synonyms: Synonyms) -> Bool {
+  typed.size == retyped.size and every at in 0..typed.size {
+    typed[at].has_its_own_words()
+      and retyped[at].has_its_own_words()
+      and typed[at].date == retyped[at].date
+      and texts_agree(typed[at].description, retyped[at].description, synonyms)
+      and texts_agree(typed[at].place, retyped[at].place, synonyms)
+  }
+}
+
+// Is true if each piece between spaces or ASCII punctuation is kept, or replaced by one that means
+// the same.
+spec fn texts_agree(text: Str, swapped: Str, synonyms: Synonyms) -> Bool {
+  pieces = words.pieces(text)
+  others = words.pieces(swapped)
+  pieces.size == others.size and every at in 0..pieces.size {
+    pieces[at] == others[at]
+      or words_agree(words.words_in(pieces[at]), words.words_in(others[at]), synonyms)
+  }
+}
+
+spec fn entries_agree(entries: [List<Word>], swapped: [List<Word>], synonyms: Synonyms) -> Bool {
+  entries.size == swapped.size
+    and every at in 0..entries.size { words_agree(entries[at], swapped[at], synonyms) }
+}
+
 spec fn records_agree(records: [Record], swapped: [Record], synonyms: Synonyms) -> Bool {
   records.size == swapped.size and every at in 0..records.size {
     records[at].date == swapped[at].date
@@ -56,7 +173,7 @@ spec fn records_agree(records: [Record], swapped: [Record], synonyms: Synonyms) 
   }
 }
 
-// `Synonyms.of` claims that the words of each of the clerk's groups have the same meaning.
+// `synonyms.read` claims that the words of each of the clerk's groups have the same meaning.
 spec fn words_agree(words: [Word], swapped: [Word], synonyms: Synonyms) -> Bool {
   words.size == swapped.size and every at in 0..words.size {
     synonyms.meaning(words[at].stem) == synonyms.meaning(swapped[at].stem)

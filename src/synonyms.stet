@@ -54,9 +54,27 @@ fn Synonyms.join(edit self, first: Str, second: Str) {
   @meanings[second] = kept
 }
 
-pub fn read(text: Str) -> Synonyms { Synonyms.of(groups.read(text).map(group => stems_of(group))) }
+pub fn read(text: Str) -> Synonyms {
+  // Every entry is one word, which means the same as the first on its line.
+  claim if succeeds {
+    groups.read(text) returns listed and every group in listed {
+      every entry in group.entries {
+        entry is [word]
+          and group.entries[0] is [first]
+          and result.meaning(word.stem) == result.meaning(first.stem)
+      }
+    }
+  }
+
+  Synonyms.of(groups.read(text).map(group => stems_of(group)))
+}
 
 fn stems_of(group: groups.Group) -> List<Text> {
+  claim if succeeds {
+    result.size == group.entries.size
+      and every at, entry in group.entries { entry is [word] and word.stem == result[at] }
+  }
+
   group.entries.map(entry => {
     [word] = entry else {
       phrase = entry.map(part => part.spelling).join(" ")

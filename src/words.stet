@@ -5,9 +5,18 @@ import unicode
 pub data Word { spelling: Text, stem: Text }
 
 // Returns the words of `text` in order, without their case, accents or punctuation.
-pub fn split(text: Str) -> List<Word> {
+pub fn split(text: Str) -> List<Word> { pieces(text).flat_map(piece => words_in(piece)) }
+
+// Every ASCII character but a letter, a digit or an apostrophe.
+const separators = ascii_set_where(c => c is not 'a'..='z' | 'A'..='Z' | '0'..='9' | '\'')
+
+// Each piece is read by itself, so replacing one can't change the words around it. Most have one
+// word or none, but other punctuation, such as a dash, can leave several in a piece.
+pub fn pieces(text: Str) -> List<Str> { text.split_in(separators) }
+
+pub fn words_in(piece: Str) -> List<Word> {
   var words = List<Word>()
-  plain = simplify(text)
+  plain = simplify(piece)
   for part in unicode.split_where(plain, c => not is_in_word(c)) {
     spelling = part.trim_chars("'")
     if not spelling.is_empty() { words.push(Word { spelling, stem: stem_of(spelling) }) }
@@ -18,11 +27,12 @@ pub fn split(text: Str) -> List<Word> {
 
 // Drops case, accents and invisible characters, and makes curly apostrophes straight.
 fn simplify(text: Str) -> Text {
-  var plain = ""
+  if text.is_ascii() { return text.lower_ascii() }
 
   // These two signs would be spelled out, and "backpack™" would become "backpacktm".
   without_signs = text.replace("™", " ").replace("℠", " ")
   decomposed = unicode.nfkd(unicode.fold_full(unicode.nfkd(without_signs)))
+  var plain = ""
   for c in decomposed.chars {
     is_accent = c is '\u{300}'..='\u{36f}'
     if is_accent or unicode.is_default_ignorable(c) { continue }

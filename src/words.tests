@@ -111,3 +111,12 @@ test "different things keep different stems" {
 test "no text gives an empty word" (text: Text) {
   expect split(text).all(word => not word.stem.is_empty())
 }
+
+test "spaces and ASCII punctuation end a piece" {
+  expect pieces("child's bag,hat/cap—scarf") == ["child's", "bag", "hat", "cap—scarf"]
+}
+
+test "reading a text in pieces changes none of its words" (before: Text, mark: u8, after: Text) {
+  text = "{before}{Char(mark)}{each("", "\u{301}", "\u{338}", "\u{93e}")}{after}"
+  expect split(text) == words_in(text)
+}
