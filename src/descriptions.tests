@@ -44,3 +44,32 @@ test "a word that can name a thing isn't just a detail" {
   name = each("shorts", "canvas", "rubber", "light")
   expect share_a_thing(terms_of("blue {name}"), terms_of(name))
 }
+
+// What turns up at an office, with the near misses that a looser plural rule would join.
+const belongings = """
+  abacus airpods album anorak apron atlas axe backpack badge bag ball bangle banjo base basket
+  bass bat battery bear belt beret bib bicycle bike binder binoculars blanket blazer blouse board
+  bonnet book boot bottle bow bowl box bracelet braces brief briefcase brooch brush buggy bus
+  cable camera can cane canvas cap cape car card cardigan case cash cask cast cat cd chain chair
+  chaise charger charm chess clip clock cloth clothes clutch coat coin comb compass cord corset
+  cross crutch cup cushion dentures diary dice disc dish doll dose dress drill drone drum earbud
+  earring fan file flag flask fleece flute fob folder fuse game gas glass glasses glove goggles
+  goose gown gps guitar handbag harness hat headphones helmet hood hoodie horse hose house id
+  inhaler ipad iphone jacket jar jeans jersey journal jumper key keyboard kindle kit kite knife
+  lace lamp lanyard laptop lead leash lens license lighter lock locket luggage map mask mat mate
+  mattress medal mitt mitten mouse mousse mug necklace note notebook pad pan pants pass passport
+  pen pencil pendant permit phone photo pie pill pin pine pipe plan plane plate pole pouch pram
+  purse quiche racket radio remote ring robe rose rucksack sandal sash satchel scarf scooter shawl
+  shirt shoe shorts skate ski skirt sky sock stick stroller suit suitcase suite sunglasses sweater
+  tablet tag tap tape teddy tent thermos ticket tie tin torch tote towel toy trolley trousers tub
+  tuba tube tv umbrella vase vest violin visa vise wallet watch wig wine wrench
+  """
+
+test "no two common belongings are taken for the same thing" {
+  names = belongings.words().list()
+  terms = names.map(name => terms_of(name))
+  for at, name in names {
+    expect (name, terms[at].map(term => term.kind)) == (name, [Kind.thing])
+    for earlier in 0..at { expect things_clash(terms[at], terms[earlier]) }
+  }
+}

@@ -1,4 +1,6 @@
 // Splits what people type into words that can be compared.
+part plurals
+
 import unicode
 
 // `spelling` is for showing, and `stem` is for comparing: "keys" and "key" have the same stem.
@@ -60,11 +62,15 @@ const stems_in_se = "base bose browse case chaise cleanse copse corpse dose ease
 // Gives a regular English plural or possessive the same stem as its noun. A stem needn't be a word,
 // so "hoodie" and "hoodies" both become "hoody", and "lens" and "lenses" both become "len".
 pub fn stem_of(spelling: Str) -> Text {
+  claim result == plain_stem(noun_in(spelling))
+
   noun = spelling.trim_suffix("'s").replace("'", "")
   var stem = without_plural_s(noun)
 
   // Spelling can't tell "lenses" from "purses", so "purse" loses its ending as "lens" does.
   while stem.size > 2 and stem.ends_with("se") and not stems_in_se.words().has(stem) {
+    invariant drop_se(stem) == drop_se(drop_s(noun))
+
     stem = without_plural_s(stem.trim_suffix("e"))
   }
 
@@ -78,6 +84,8 @@ pub fn stem_of(spelling: Str) -> Text {
 
 // "IDs" is a plural, but "dress" and an iPhone's "XS" or "11s" aren't.
 fn without_plural_s(word: Str) -> Str {
+  claim result == drop_s(word)
+
   rest = word.strip_suffix("s") else return word
   is_plural = if rest.size == 2 {
     rest.bytes.all(byte => byte.is_letter()) and not words_in_s.words().has(word)

@@ -90,6 +90,18 @@ test "any three letters that end in s take -es, unless that spells another word"
       + "ruses vases vises wises"
 }
 
+// The proof leaves out whatever is listed, so a longer list would take plurals away unnoticed.
+test "only these longer words keep their -se" {
+  expect stems_in_se.words().filter(word => word.size != 4).join(" ")
+    == "browse chaise cleanse copse corpse erase expose glasse goose lapse loose moose prose tease "
+      + "tense these use"
+}
+
+test "each listed look-alike stays apart from the word that it resembles" {
+  for word in words_in_s.words() { expect stem_of(word) != stem_of(word.trim_suffix("s")) }
+  for word in stems_in_se.words() { expect stem_of("{word}s") != stem_of(word.trim_suffix("e")) }
+}
+
 test "different things keep different stems" {
   (one, other) = each(
     ("glass", "glasses"),

@@ -1,0 +1,114 @@
+// The proof that stems join the plurals in README.md's table to their singulars, and join no other
+// words.
+part of words
+
+// A plural of a form that's covered has the stem of its singular.
+pub proof fn plurals_share_a_stem(plural: Str, singular: Str) {
+  require is_plural_of(plural, singular) and not singular.has('\'')
+
+  claim stem_of(plural) == stem_of(singular)
+
+  prove noun_in(plural) == plural and noun_in(singular) == singular
+
+  plurals_share_a_plain_stem(plural, singular)
+}
+
+// Two words have the same stem only if the table leads from each of them to one spelling.
+pub proof fn other_words_stay_apart(one: Str, other: Str) {
+  claim if stem_of(one) == stem_of(other) {
+    leads_to(noun_in(one), stem_of(one)) and leads_to(noun_in(other), stem_of(one))
+  }
+
+  leads_to_its_stem(noun_in(one))
+  leads_to_its_stem(noun_in(other))
+}
+
+// README.md's table, a row at a time.
+spec fn is_plural_of(plural: [u8], singular: [u8]) -> Bool {
+  size = singular.size
+  (size >= 3 and not singular.ends_with("s") and plural == singular + "s")
+    or (size >= 3
+      and (singular.ends_with("ch") or singular.ends_with("sh") or singular.ends_with("x"))
+      and plural == singular + "es")
+    or (size >= 3 and singular.ends_with("y") and plural == singular[..size - 1] + "ies")
+    or (size >= 2
+      and singular.ends_with("s")
+      and plural == singular + "es"
+      and not is_among(singular + "e", stems_in_se))
+    or (size == 2
+      and singular.all(byte => byte.is_letter())
+      and plural == singular + "s"
+      and not is_among(plural, words_in_s))
+}
+
+// Is true if `word` is a plural of `other`, or they have the same plural, as "hoodie" and "hoody"
+// do.
+spec fn is_form_of(word: [u8], other: [u8]) -> Bool {
+  is_plural_of(word, other) or (is_plural_of(word + "s", word) and is_plural_of(word + "s", other))
+}
+
+// Is true if a chain of such forms goes from `word` to `stem`.
+spec fn leads_to(word: [u8], stem: [u8]) -> Bool {
+  decreases word.size
+
+  if word == stem { return true }
+  if word.size < 3 { return false }
+
+  shorter = word[..word.size - 1]
+  with_y = word[..word.size - 2] + "y"
+  (is_form_of(word, shorter) and leads_to(shorter, stem))
+    or (is_form_of(word, with_y) and leads_to(with_y, stem))
+}
+
+spec fn noun_in(spelling: Str) -> [u8] { spelling.trim_suffix("'s").replace("'", "") }
+
+spec fn is_among(word: [u8], list: Str) -> Bool {
+  opaque
+  list.word_list().has(word)
+}
+
+// The rest restates `stem_of`, so that the lemmas needn't follow its loop.
+spec fn plain_stem(noun: [u8]) -> [u8] { drop_e(drop_se(drop_s(noun))) }
+
+spec fn drop_s(word: [u8]) -> [u8] {
+  if not word.ends_with("s") or word.size < 3 { return word }
+
+  rest = word[..word.size - 1]
+  if rest.size == 2 {
+    if rest.all(byte => byte.is_letter()) and not is_among(word, words_in_s) { rest } else { word }
+  } else {
+    if rest.ends_with("s") { word } else { rest }
+  }
+}
+
+spec fn drop_se(word: [u8]) -> [u8] {
+  decreases word.size
+
+  if word.size < 3 or not word.ends_with("se") or is_among(word, stems_in_se) { return word }
+  drop_se(drop_s(word[..word.size - 1]))
+}
+
+spec fn drop_e(word: [u8]) -> [u8] {
+  if word.size < 4 { return word }
+  if word.ends_with("ie") { return word[..word.size - 2] + "y" }
+  if word.ends_with("che") or word.ends_with("she") or word.ends_with("xe") {
+    word[..word.size - 1]
+  } else {
+    word
+  }
+}
+
+proof fn plurals_share_a_plain_stem(plural: [u8], singular: [u8]) {
+  require is_plural_of(plural, singular)
+
+  claim plain_stem(plural) == plain_stem(singular)
+}
+
+proof fn leads_to_its_stem(noun: [u8]) {
+  decreases noun.size
+
+  claim leads_to(noun, plain_stem(noun))
+
+  word = drop_s(noun)
+  if drop_se(word) != word { leads_to_its_stem(word[..word.size - 1]) }
+}
