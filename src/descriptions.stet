@@ -45,6 +45,16 @@ pub data Term { meaning: Text, kind: Kind }
 
 // Leaves out fillers and repeats.
 pub fn Kinds.terms(self, meanings: [Text]) -> List<Term> {
+  // Any word that isn't a filler, a color or a detail is a thing, and no other thing is made up.
+  claim every meaning in meanings {
+    @by_meaning.has(meaning)
+      or any term in result { term.meaning == meaning and term.kind == :thing }
+  }
+
+  claim every term in result {
+    meanings.has(term.meaning) and term.kind == (@by_meaning.get(term.meaning) else :thing)
+  }
+
   Set.of(meanings)
     .keys()
     .map(meaning => Term { meaning, kind: @by_meaning.get(meaning) else :thing })

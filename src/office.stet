@@ -17,12 +17,26 @@ pub fn Office.new(
   take nearby: Nearby,
   margin: Margin,
 ) -> Office {
+  // Every record keeps its position, its date and its words, and the two files don't change sides.
+  claim are_facts_of(result.claims, claims, synonyms)
+    and are_facts_of(result.items, items, synonyms)
+  claim result.margin == margin and identical(result.nearby, old nearby)
+
   kinds = Kinds.new(synonyms)
   Office {
     claims: claims.map(record => Facts.of(record, synonyms, kinds)),
     items: items.map(record => Facts.of(record, synonyms, kinds)),
     nearby,
     margin,
+  }
+}
+
+spec fn are_facts_of(facts: [Facts], records: [Record], synonyms: Synonyms) -> Bool {
+  facts.size == records.size and every at, record in records {
+    facts[at].date == record.date
+      and facts[at].place == synonyms.meanings_of(record.place_words)
+      and facts[at].terms
+        == Kinds.new(synonyms).terms(synonyms.meanings_of(record.description_words))
   }
 }
 

@@ -14,12 +14,28 @@ pub fn Synonyms.of(groups: [List<Text>]) -> Synonyms {
     every stem in group { result.meaning(stem) == result.meaning(group[0]) }
   }
 
+  // Nothing else is joined. However the stems are divided in two without dividing a group, each
+  // stem's meaning is on its own side.
+  claim every side: Set<Text> {
+    if divides_no_group(side, groups) { result.stays_within(side) }
+  }
+
   var synonyms = Synonyms { meanings: Map() }
   for group in groups {
     for stem in group { synonyms.join(group[0], stem) }
   }
 
   synonyms
+}
+
+spec fn divides_no_group(side: Set<Text>, groups: [List<Text>]) -> Bool {
+  every group in groups {
+    every stem in group { side.has(stem) == side.has(group[0]) }
+  }
+}
+
+spec fn Synonyms.stays_within(self, side: Set<Text>) -> Bool {
+  every stem: Text { side.has(@meaning(stem)) == side.has(stem) }
 }
 
 // A stem that isn't listed means itself.
