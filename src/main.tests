@@ -1,6 +1,7 @@
 // These tests run the real main on a simulated machine.
 import server/scenarios { CommandResult, run_command, write_file }
-import ./model { Entry }
+import ./model { Entry, Lists, Word }
+import ./typist { Season, Typist }
 
 const found_file = """
   id,description,place,found_on
@@ -131,48 +132,60 @@ test "plurals count in places and in both lists, but glasses aren't a glass" wit
   })
 }
 
-// How a file writes its words. The model doesn't see this, so it mustn't change the outcome.
-type Wording = plain | synonyms | plurals
-
-fn Wording.pick(self, plain: Str, synonym: Str, plural: Str) -> Text {
-  match self {
-    :plain => plain
-    :synonyms => synonym
-    :plurals => plural
-  }
-}
-
-fn rows(entries: [Entry], id_prefix: Str, wording: Wording) -> Text {
-  var text = ""
-  for at, entry in entries {
-    words = entry.words().map(word => wording.pick(word.name, word.synonym, word.plural))
-    place = wording.pick(entry.place.text, entry.place.synonym, entry.place.plural)
-    text.add("{id_prefix}{at},{words.join(" ")},{place},{entry.day.text}\n")
-  }
-
-  text
-}
-
-// Keeps a report's verdicts, and the id and score of each item.
+// Keeps a report's verdicts, the id and score of each item, and the summary.
 fn outline_of(printed: Str) -> List<Text> {
   printed.lines()
-    .filter(line => line.starts_with("  ") and not line.starts_with("   "))
-    .map(line => Text(if line[2].is_digit() { line.cut(':').0.trim() } else { line.trim() }))
+    .filter(
+      line => not line.is_empty() and not line.starts_with("Claim ") and not line.starts_with("   ")
+    )
+    .map(
+      line => Text(
+        if line[0] == ' ' and line[2].is_digit() { line.cut(':').0.trim() } else { line.trim() }
+      )
+    )
 }
 
-test "the report agrees with a plain model, with or without synonyms and plurals" (
+fn compare_with_model(
+  claims: [Entry],
+  items: [Entry],
+  take clerk: Typist,
+  margin: Margin,
+  tops: [Int],
+) {
+  with_tool(() => {
+    write_file("claims", "id,description,place,lost_on\n{clerk.rows(claims, "C")}")
+    write_file("found", "id,description,place,found_on\n{clerk.rows(items, "F")}")
+    write_file("synonyms", clerk.synonyms_file())
+    write_file("nearby", clerk.nearby_file())
+    for top in tops {
+      run = run_command("{all_files} --margin {margin} --top {top}")
+      expect run.exit_code == 0
+      expect outline_of(run.stdout) == model.outline(claims, items, clerk.lists, margin, top)
+    }
+  })
+}
+
+test "the report agrees with a plain model, whatever the lists and however the words are typed" (
   claims: List<Entry>,
   items: List<Entry>,
+  own_lists: Lists?,
+  season: Season,
   margin: Margin,
-  wordings: (Wording, Wording),
+  few: u8,
+  seed: u64,
 ) with scenarios {
-  with_tool(() => {
-    write_file("claims", "id,description,place,lost_on\n{rows(claims, "C", wordings.0)}")
-    write_file("found", "id,description,place,found_on\n{rows(items, "F", wordings.1)}")
-    write_file("synonyms", model.synonyms_file)
-    write_file("nearby", model.nearby_file)
-    run = run_command("{all_files} --margin {margin} --top {items.size + 1}")
-    expect run.exit_code == 0
-    expect outline_of(run.stdout) == model.outline(claims, items, margin)
-  })
+  clerk = Typist.new(own_lists else model.usual_lists(), season, seed)
+  compare_with_model(claims, items, clerk, margin, [items.size + 1, Int(few) % 3 + 1])
+}
+
+// Generated lists seldom join a filler or a detail to a word that decides a ranking.
+test "the report agrees with a plain model when any two kinds of word are synonyms" with scenarios {
+  kinds = [Word.hat, :hall, :red, :blue, :small, :the]
+  lists = Lists { synonyms: [[each(kinds), each(kinds)]], nearby: [[:the_hall, :cafe]] }
+  entries = kinds.flat_map(word => [
+    Entry { first: word, rest: [], place: :the_hall, day: 0 },
+    Entry { first: word, rest: [:gown], place: :cafe, day: 0 },
+  ])
+
+  compare_with_model(entries, entries, Typist.new(lists, :new_year, 0), 10, [entries.size])
 }

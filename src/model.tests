@@ -1,114 +1,200 @@
 // A slow, plain version of README.md's rules, over a small vocabulary so that records often
 // overlap. It calls nothing of the program's.
 
-// `meaning` is what the two lists below make of each word or place.
-pub const synonyms_file =
-  "backpack, knapsack\nrucksack, knapsack\ncrimson, red\ncafe, bistro\ndresses, gown\ndisc, CDs\n"
+pub type Kind = thing | color | detail | filler
 
-pub const nearby_file = "Hall, Bistro\nCafe, Campuses\n"
-
-pub table Word | meaning: Str | weight: Int | is_color: Bool | synonym: Str | plural: Str {
-  backpack     | "bag"        | 2           | false          | "rucksack"   | "backpacks"
-  knapsack     | "bag"        | 2           | false          | "backpack"   | "knapsacks"
-  rucksacks    | "bag"        | 2           | false          | "knapsack"   | "rucksacks"
-  hat          | "hat"        | 2           | false          | "hat"        | "hats"
-  dress        | "dress"      | 2           | false          | "gown"       | "dresses"
-  cd           | "cd"         | 2           | false          | "disc"       | "CDs"
-  red          | "red"        | 1           | true           | "crimson"    | "reds"
-  crimson      | "red"        | 1           | true           | "red"        | "crimsons"
-  blue         | "blue"       | 1           | true           | "blue"       | "blues"
-  small        | "small"      | 1           | false          | "small"      | "small"
-  the          | ""           | 0           | false          | "the"        | "the"
+pub table Word | kind: Kind | plural: Str {
+  backpack     | :thing     | "backpacks"
+  knapsack     | :thing     | "knapsacks"
+  rucksack     | :thing     | "rucksacks"
+  hat          | :thing     | "hats"
+  dress        | :thing     | "dresses"
+  gown         | :thing     | "gowns"
+  cd           | :thing     | "CDs"
+  disc         | :thing     | "discs"
+  red          | :color     | "reds"
+  crimson      | :thing     | "crimsons"
+  blue         | :color     | "blues"
+  small        | :detail    | "smalls"
+  the          | :filler    | "the"
+  hall         | :thing     | "halls"
+  cafe         | :thing     | "cafes"
+  bistro       | :thing     | "bistros"
+  campus       | :thing     | "campuses"
 }
 
-pub table Place | text: Str | position: Int? | synonym: Str | plural: Str {
-  hall          | "Hall"    | 0              | "Hall"       | "Halls"
-  cafe          | "Cafe"    | 1              | "Bistro"     | "Cafes"
-  bistro        | "Bistro"  | 1              | "Cafe"       | "Bistros"
-  campus        | "Campus"  | 2              | "Campus"     | "Campuses"
-  blank         | ""        | none           | ""           | ""
+pub type Place = hall | cafe | bistro | campus | campus_cafe | cafe_campus | the_hall | blank
+
+pub table words_of(place: Place) -> List<Word> {
+  :hall        => [Word.hall]
+  :cafe        => [Word.cafe]
+  :bistro      => [Word.bistro]
+  :campus      => [Word.campus]
+  :campus_cafe => [Word.campus, :cafe]
+  :cafe_campus => [Word.cafe, :campus]
+  :the_hall    => [Word.the, :hall]
+  :blank       => []
 }
 
-// `number` counts from New Year's Day.
-pub table Day | text: Str    | number: Int {
-  new_year    | "2027-01-01" | 0
-  eve         | "2026-12-31" | -1
-  next        | "2027-01-02" | 1
-  weeks_on    | "2027-01-22" | 21
-  march       | "2027-03-01" | 59
+// The lines of the clerk's two lists.
+pub data Lists { synonyms: SynonymLines, nearby: NearbyLines }
+
+type SynonymLines = List<SynonymLine> where it.size <= 8
+type SynonymLine = List<Word> where 2 <= it.size <= 3
+type NearbyLines = List<NearbyLine> where it.size <= 4
+type NearbyLine = List<Place> where 2 <= it.size <= 3 and not it.has(:blank)
+
+pub fn usual_lists() -> Lists {
+  Lists {
+    synonyms: [
+      [:backpack, :knapsack],
+      [:rucksack, :knapsack],
+      [:crimson, :red],
+      [:cafe, :bistro],
+      [:dress, :gown],
+      [:disc, :cd],
+    ],
+    nearby: [[:hall, :bistro], [:cafe, :campus]],
+  }
 }
+
+// Days count from any one date, and go on until the date's points have long run out.
+pub type Day = Int where 0 <= it <= 60
 
 pub data Entry { first: Word, rest: List<Word>, place: Place, day: Day }
 
 pub fn Entry.words(self) -> List<Word> { [@first] + @rest.first_items(3) }
 
-fn Entry.says(self, word: Word) -> Bool { @words().any(each => each.meaning == word.meaning) }
-
-fn Entry.has_extra_thing(self, other: Entry) -> Bool {
-  @words().any(word => word.weight == 2 and not other.says(word))
-}
-
-fn description_points(lost: Entry, found: Entry) -> Int {
-  var shared = 0, total = 0
-  for word in [Word.backpack, :hat, :dress, :cd, :red, :blue, :small] {
-    if lost.says(word) { total += word.weight }
-    if found.says(word) { total += word.weight }
-    if lost.says(word) and found.says(word) { shared += 2 * word.weight }
+// Returns every word that a chain of lines links to `word`, itself included, in the table's order.
+pub fn Lists.group_of(self, word: Word) -> List<Word> {
+  var linked: List<Word> = [word]
+  for _ in @synonyms {
+    for line in @synonyms {
+      if line.any(each => linked.has(each)) {
+        for each in line { linked.push_unique(each) }
+      }
+    }
   }
 
-  clash = [lost, found].all(entry => entry.words().any(word => word.is_color))
-    and not lost.words().any(word => word.is_color and found.says(word))
-  60 * shared / (total * if clash { 2 } else { 1 })
+  Word.all.filter(each => linked.has(each))
 }
 
-fn place_points(lost: Place, found: Place) -> Int {
-  one = lost.position else return 0
-  other = found.position else return 0
-  [25, 15, 0][(one - other).abs()]
+// An entry with the first word of each group in place of the others.
+data Thought {
+  things: Set<Word>,
+  colors: Set<Word>,
+  details: Set<Word>,
+  place: List<Word>,
+  day: Day,
 }
 
-fn score(lost: Entry, found: Entry) -> Int? {
-  days = found.day.number - lost.day.number
-  if days < 0 or not lost.words().any(word => word.weight == 2 and found.says(word)) { return none }
+fn Lists.thought(self, entry: Entry) -> Thought {
+  var things = Set<Word>(), colors = Set<Word>(), details = Set<Word>()
+  for word in entry.words() {
+    group = @group_of(word)
+    if group.any(each => each.kind == :color) {
+      colors.add(group[0])
+    } else if group.any(each => each.kind == :detail) {
+      details.add(group[0])
+    } else if word.kind == :thing or @synonyms.any(line => line.has(word)) {
+      things.add(group[0])
+    }
+  }
+
+  Thought { things, colors, details, place: @name_of(entry.place), day: entry.day }
+}
+
+fn Lists.name_of(self, place: Place) -> List<Word> {
+  words_of(place).map(word => @group_of(word)[0])
+}
+
+fn Thought.weight_shared(self, other: Thought) -> Int {
+  2 * @things.intersection(other.things).size
+    + @colors.intersection(other.colors).size
+    + @details.intersection(other.details).size
+}
+
+fn description_points(lost: Thought, found: Thought) -> Int {
+  total = lost.weight_shared(lost) + found.weight_shared(found)
+  clash = lost.colors.size > 0 and found.colors.size > 0 and not lost.colors.has_any(found.colors)
+  60 * 2 * lost.weight_shared(found) / (total * if clash { 2 } else { 1 })
+}
+
+data Office {
+  claims: List<Thought>,
+  items: List<Thought>,
+  nearby: List<List<List<Word>>>,
+  margin: Int,
+}
+
+fn Office.place_points(self, lost: List<Word>, found: List<Word>) -> Int {
+  if lost.is_empty() or found.is_empty() { return 0 }
+  if lost == found { return 25 }
+  if @nearby.any(line => line.has(lost) and line.has(found)) { 15 } else { 0 }
+}
+
+fn Office.score(self, lost: Thought, found: Thought) -> Int? {
+  days = found.day - lost.day
+  if days < 0 or not lost.things.has_any(found.things) { return none }
 
   date_points = if days >= 30 { 0 } else { 15 - days / 2 }
-  description_points(lost, found) + place_points(lost.place, found.place) + date_points
+  description_points(lost, found) + @place_points(lost.place, found.place) + date_points
 }
 
-// Returns each claim's verdict and then its ranking, as the report words them.
-pub fn outline(claims: [Entry], items: [Entry], margin: Int) -> List<Text> {
+// Returns each claim's verdict and then its ranking, and last the summary, as the report words
+// them.
+pub fn outline(claims: [Entry], items: [Entry], lists: Lists, margin: Int, top: Int) -> List<Text> {
+  office = Office {
+    claims: claims.map(entry => lists.thought(entry)),
+    items: items.map(entry => lists.thought(entry)),
+    nearby: lists.nearby.map(line => line.map(place => lists.name_of(place))),
+    margin,
+  }
+
   var lines = List<Text>()
-  for at, lost in claims {
+  for at, lost in office.claims {
+    scores = office.items.map(found => office.score(lost, found))
     var ranked = List<(Int, Int)>()
     for total in reverse 0..101 {
-      for item, found in items {
-        if score(lost, found) == total { ranked.push((item, total)) }
+      for item, score in scores {
+        if score == total { ranked.push((item, total)) }
       }
     }
 
-    lines.push(verdict(claims, items, at, ranked, margin))
-    for index, (item, total) in ranked { lines.push("{index + 1}. F{item}, score {total}") }
+    lines.push(office.verdict(at, ranked))
+    for index, (item, total) in ranked {
+      if index >= top and total < ranked[0].1 - margin {
+        lines.push("and {ranked.size - index} more, scoring {total} or less")
+        break
+      }
+
+      lines.push("{index + 1}. F{item}, score {total}")
+    }
   }
 
+  counts = ["MATCH", "REVIEW", "NO MATCH"].map(word => lines.count(line => line.starts_with(word)))
+  lines.push(
+    "{claims.size.with_noun("claim", "claims")}: {counts[0]} matched, {counts[1]} held for review, {counts[2]} with no match"
+  )
   lines
 }
 
-fn verdict(claims: [Entry], items: [Entry], at: Int, ranked: [(Int, Int)], margin: Int) -> Text {
+fn Office.verdict(self, at: Int, ranked: [(Int, Int)]) -> Text {
   (item, best) =
     ranked.first() else return "NO MATCH: nothing like it has been found on or after that day"
 
-  tied = ranked.count(each => each.1 >= best - margin)
+  tied = ranked.count(each => each.1 >= best - @margin)
   if tied > 1 {
-    return "REVIEW: the top {tied} items are within {margin.with_noun("point", "points")}"
+    return "REVIEW: the top {tied} items are within {@margin.with_noun("point", "points")}"
   }
 
-  if best < 65 or description_points(claims[at], items[item]) < 30 {
+  if best < 65 or description_points(@claims[at], @items[item]) < 30 {
     return "REVIEW: the best item, F{item}, is a poor fit"
   }
 
   var rivals = List<Text>()
-  for other, lost in claims {
-    if other != at and score(lost, items[item]) is some(total) and total >= best - margin {
+  for other, lost in @claims {
+    if other != at and @score(lost, @items[item]) is some(total) and total >= best - @margin {
       rivals.push("C{other}")
     }
   }
@@ -117,7 +203,8 @@ fn verdict(claims: [Entry], items: [Entry], at: Int, ranked: [(Int, Int)], margi
     return "REVIEW: F{item} may belong to another claim: {rivals.join(", ")}"
   }
 
-  if claims[at].has_extra_thing(items[item]) and items[item].has_extra_thing(claims[at]) {
+  if not @claims[at].things.has_all(@items[item].things)
+      and not @items[item].things.has_all(@claims[at].things) {
     return "REVIEW: the best item, F{item}, may be a different thing"
   }
 

@@ -1,0 +1,72 @@
+// Writes the model's records and lists as people might type them. The model doesn't see these
+// choices, so none of them may change an outcome.
+import random
+import time
+import ./model { Entry, Lists, Word }
+
+const gaps: List<Text> = [" ", ", ", "-", "/", " (", "). ", "—", "\u{a0}", "™ ", " \"", "…"]
+
+pub type Typist { pub readonly lists: Lists, first_day: time.Date, rng: random.Rng }
+
+// The records' days may span a new year or a leap day, or be the last that can be written.
+pub table Season | first_day: Str {
+  new_year       | "2026-12-30"
+  leap_day       | "2028-02-27"
+  no_leap_day    | "2100-02-27"
+  last_days      | "9999-11-01"
+}
+
+pub fn Typist.new(take lists: Lists, season: Season, seed: u64) -> Typist {
+  first_day = time.Date.parse(season.first_day) else panic("a season's date is valid")
+  Typist { lists, first_day, rng: random.new(seed) }
+}
+
+pub fn Typist.rows(edit self, entries: [Entry], id_prefix: Str) -> Text {
+  var text = ""
+  for at, entry in entries {
+    description = @cell(entry.words())
+    place = @cell(model.words_of(entry.place))
+    date = @first_day.plus_days(entry.day) else panic("a season has room for every day")
+    text.add("{id_prefix}{at},{description},{place},{date}\n")
+  }
+
+  text
+}
+
+pub fn Typist.synonyms_file(edit self) -> Text {
+  lines = copy @lists.synonyms
+  lines.map(line => line.map(word => @spelling(word)).join(", ")).join("\n")
+}
+
+pub fn Typist.nearby_file(edit self) -> Text {
+  lines = copy @lists.nearby
+  lines.map(line => line.map(place => @cell(model.words_of(place))).join(",")).join("\r\n")
+}
+
+// Writes a quoted cell, with any synonym in place of each word.
+fn Typist.cell(edit self, words: [Word]) -> Text {
+  var text = ""
+  for at, word in words {
+    if at > 0 { text.add(@gap()) }
+    group = @lists.group_of(word)
+    text.add(@spelling(group[@rng.below(group.size)]))
+  }
+
+  if @rng.below(2) == 0 { text.add(@gap()) }
+  "\"{text.replace("\"", "\"\"")}\""
+}
+
+fn Typist.gap(edit self) -> Text { gaps[@rng.below(gaps.size)] }
+
+fn Typist.spelling(edit self, word: Word) -> Text {
+  form = if @rng.below(2) == 0 { word.name } else { word.plural }
+  match @rng.below(8) {
+    0 => form.upper_ascii()
+    1 => form.replace("e", "é").replace("a", "À")
+    2 => form.replace("s", "s\u{30c}")
+    3 => form.replace("c", "c\u{ad}")
+    4 => "{word.name}’s"
+    5 => "'{form}'"
+    else => form
+  }
+}
