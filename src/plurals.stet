@@ -20,6 +20,8 @@ pub proof fn other_words_stay_apart(one: Str, other: Str) {
   }
 
   leads_to_its_stem(noun_in(one))
+
+  // The other word comes to the same stem by a chain of its own.
   leads_to_its_stem(noun_in(other))
 }
 

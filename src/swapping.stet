@@ -49,6 +49,8 @@ pub proof fn retyping_changes_no_outcome(
     == Office.new(retyped_claims, retyped_items, synonyms, nearby, margin).decide(at)
 
   retyped_records_agree(claims, retyped_claims, synonyms)
+
+  // Once both files' words agree, the proof above applies.
   retyped_records_agree(items, retyped_items, synonyms)
   swapping_changes_no_outcome(
     claims, retyped_claims, items, retyped_items, synonyms, nearby, margin, at,
@@ -66,20 +68,6 @@ pub proof fn swapping_keeps_places_near(lines: [Group], swapped: [Group], synony
 
   prove every at in 0..lines.size {
     identical(places.places_in(lines[at], synonyms), places.places_in(swapped[at], synonyms))
-  } by {
-    same_places(lines[at], swapped[at], synonyms)
-  }
-}
-
-proof fn same_places(line: Group, swapped: Group, synonyms: Synonyms) {
-  require entries_agree(line.entries, swapped.entries, synonyms)
-
-  claim identical(places.places_in(line, synonyms), places.places_in(swapped, synonyms))
-
-  prove every at in 0..line.entries.size {
-    identical(synonyms.meanings_of(line.entries[at]), synonyms.meanings_of(swapped.entries[at]))
-  } by {
-    same_meanings(line.entries[at], swapped.entries[at], synonyms)
   }
 }
 
@@ -93,6 +81,8 @@ proof fn retyped_records_agree(typed: [Record], retyped: [Record], synonyms: Syn
       and words_agree(typed[at].place_words, retyped[at].place_words, synonyms)
   } by {
     split_texts_agree(typed[at].description, retyped[at].description, synonyms)
+
+    // A place's name is split just as a description is.
     split_texts_agree(typed[at].place, retyped[at].place, synonyms)
   }
 }
