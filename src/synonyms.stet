@@ -42,6 +42,9 @@ spec fn Synonyms.stays_within(self, side: Set<Text>) -> Bool {
 pub fn Synonyms.meaning(self, stem: Str) -> Text { @meanings.get(stem) else stem }
 
 pub fn Synonyms.meanings_of(self, words: [Word]) -> List<Text> {
+  // No word is dropped, and only its stem decides what it means.
+  claim result.size == words.size and every at, word in words { result[at] == @meaning(word.stem) }
+
   words.map(word => @meaning(word.stem))
 }
 

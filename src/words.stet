@@ -17,6 +17,8 @@ const separators = ascii_set_where(c => c is not 'a'..='z' | 'A'..='Z' | '0'..='
 pub fn pieces(text: Str) -> List<Str> { text.split_in(separators) }
 
 pub fn words_in(piece: Str) -> List<Word> {
+  claim every word in result { word.stem == stem_of(word.spelling) }
+
   var words = List<Word>()
   plain = simplify(piece)
   for part in unicode.split_where(plain, c => not is_in_word(c)) {
