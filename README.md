@@ -49,7 +49,8 @@ The last two rows leave out a few words that only look like such plurals, which 
 So "glasses" stays apart from "glass", "cases" from "CAS", and "gas" from "GA". Spelling can't settle
 every word, and one that isn't listed may be taken for a shorter one, as "GPS" is for "GP" and "dense"
 for "den". All other plurals and spellings must be listed as synonyms, as in `scarf, scarves`,
-`tomato, tomatoes` and `quiz, quizzes`.
+`tomato, tomatoes` and `quiz, quizzes`. The first four rows count a word's bytes, so a digit counts as
+a letter, and "A10s" is taken for "A10".
 
 ## Scores
 An item is ranked for a claim if it was found on or after the day of the loss, and the descriptions
@@ -79,21 +80,51 @@ such as "wallet with cards" and "wallet with cash". And extra things on just one
 so "black phone" still matches "black phone charger".
 
 ## What's proved, and what's tested
-Proved, for any records that have been read:
-- No item that was found before the day of the loss is ranked. Every other item that shares a thing
-  with the claim is, with the highest score first.
-- Each claim is a near tie just when its top two scores are within the margin, and a match just when
-  the table above says so. In a match, no other item is within the margin.
-- A claim is never matched to an item if each names a thing that the other doesn't. It's held for
-  that reason only if no other applies.
-- No item is matched to two claims in one run.
-- The words in a group of synonyms get one meaning, and swapping words of one meaning, in any of the
-  records' descriptions or places, changes no ranking, score or verdict.
+The proofs rely on the claims of Stet's own libraries, such as csv and unicode.
 
-Only tested: reading the files and refusing bad rows, splitting text into words, recognizing
-plurals, which words are things, which places are near (synonyms in that list included), the points
-that each part earns, and the printed report. The whole command is compared with a plain model on
-generated files.
+**Reading the records** (src/records.stet, src/main.stet)
+- Proved: if a file is accepted, each row that isn't blank has become one record, in order, with that
+  row's id, description, place and date. No two have the same id. The report is given all of those
+  records, and isn't begun if any of the four files couldn't be read or was refused.
+- Only tested: that a good file is accepted, and which mistake and line a bad one is refused for.
+- A row is what CSV says it is. Two stray quotes that happen to make a valid cell join the lines
+  between them into one row.
+
+**Rankings and verdicts** (src/ranking.stet, src/office.stet)
+- Proved: no item that was found before the day of the loss is ranked. Every other item that shares a
+  thing with the claim is ranked once, with the highest score first and equal scores in file order.
+- Proved: each claim gets the verdict that the table above gives it. So in a match, no other item is
+  within the margin, and the two descriptions don't each name a thing that the other doesn't.
+- Proved: a near tie counts just the items within the margin of the best. A contested item's rivals
+  are just the other claims that score it higher or within the margin, each once.
+- Proved: no item is matched to two claims in one run.
+- Only tested: the points that each part earns, which places are near, and which words are colors,
+  details or fillers. That every other word is a thing is proved.
+
+**The report** (src/report.stet)
+- Proved: the lines made for a claim list its top items in order, and every other item within the
+  margin of the best. Only a match is called MATCH, and it names the best item.
+- Only tested: printing those lines, the rest of their wording, the reasons and the summary.
+
+**Synonyms** (src/synonyms.stet, src/swapping.stet)
+- Proved: the words on a line of the list get one meaning, and joining the lines never gives one
+  meaning to words that no chain of lines links.
+- Proved: swapping words of one meaning changes no ranking, score or verdict. That holds for the
+  descriptions and places as they're typed, wherever the swapped words stand between spaces or ASCII
+  punctuation. It also holds for the list of nearby places, once that's been split into words.
+- Only tested: splitting the two lists into entries, that case and accents are dropped, and that other
+  punctuation, such as a long dash, ends a word.
+
+**Plurals** (src/plurals.stet)
+- Proved: each plural in the table above is the same word as its singular, for a singular with no
+  apostrophe and apart from the listed look-alikes.
+- Proved: leaving aside possessives and apostrophes, two spellings are the same word only if a chain of
+  the table's rows links them, as "hoodies" links "hoodie" and "hoody".
+- Only tested: which look-alikes are listed, and that about 250 common belongings are all different
+  things. The table itself can link unrelated words, as Plurals says.
+
+The whole command is also compared with a plain model. The records, both lists, the dates, the margin
+and `--top` are generated, and the words are typed with synonyms, plurals, accents and punctuation.
 
 Every claim is compared with every item. 1,000 claims against 20,000 items take about half a second,
 or 3 seconds if they all describe the same thing.
