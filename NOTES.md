@@ -1,7 +1,10 @@
 # Notes
 
 ## Open questions
-None.
+- Should a line break in an id, a description or a place be refused? It's accepted, as CSV allows. But
+  a stray quote in each of two rows can then join them, and the second is lost as a record (rule 6).
+- Should a model number that ends in s stay apart from the one without it? "Galaxy A10s" is matched to
+  "Galaxy A10" (rule 7). Keeping them apart would also part "PS5s" from "PS5".
 
 ## Rules that must always hold
 1. I'm never offered an item that was found before the day I lost mine.
