@@ -85,3 +85,11 @@ test "a file is read whole, or refused at its first bad row" (lines: List<Line>,
     expect read(text, :items).map(record => record.id) == ids
   }
 }
+
+test "ditto marks can't join two rows into one" {
+  rows = "F1,umbrella,Hall,2027-01-04\nF2,hat,\",2027-01-04\nF3,umbrella,\",2027-01-04\n"
+  expect read(header + rows, :items) fails Problem {
+    line: 3,
+    message: "a quote joins this row to the next, so one of them would be lost",
+  }
+}
