@@ -93,3 +93,52 @@ test "ditto marks can't join two rows into one" {
     message: "a quote joins this row to the next, so one of them would be lost",
   }
 }
+
+// A file's lines as cells, with the header first. `turn` moves the columns around.
+fn sheet(turn: Int) -> List<List<Text>> {
+  lines = [
+    "id,description,place,found_on,notes",
+    "F1,hat,Hall,2027-01-04,",
+    "F2,red bag,,2027-01-05,top shelf",
+    "F3,keys,Cafe, 2027-01-06,wet",
+  ]
+
+  lines.map(line => {
+    cells = line.split(',').map(cell => Text(cell))
+    cells[turn..] + cells[..turn]
+  })
+}
+
+fn file_of(lines: [List<Text>], line_end: Str) -> Text {
+  lines.map(cells => cells.join(",") + line_end).join("")
+}
+
+test "wherever two stray quotes fall, a file is refused or every line is a record" {
+  var lines = sheet(each(0..5))
+  first = each(0..20)
+  opened = each("\"", "\"{lines[first / 5][first % 5]}", "\"one, two")
+  line_end = each("\n", "\r\n", "\n\n")
+  lines[first / 5][first % 5] = opened
+  for second in first + 1..20 {
+    for closed in ["\"", "{lines[second / 5][second % 5]}\"", "one, two\""] {
+      var damaged = copy lines
+      damaged[second / 5][second % 5] = closed
+      text = file_of(damaged, line_end)
+      records = read(text, :items) catch _ { continue }
+      expect (text, records.size) == (text, 3)
+    }
+  }
+}
+
+test "a cell that really has several lines is read, even with commas and dates" {
+  var lines = sheet(each(0..5))
+  column = lines[0].find(each("description", "place", "notes")) else panic("it's in the header")
+  lines[2][column] = each(
+    "\"black bag\nwith keys, a wallet, a phone, a hat, and a book\"",
+    "\"bag, black, leather, old, torn\nwith keys, a wallet, a phone, a hat, and a book\"",
+    "\"2027-01-04, rang, no reply\n2027-01-05, rang, no reply, wrote\"",
+    "\"ticket dated\n2027-01-04\nto York, by Leeds, first class, return, unused\"",
+  )
+
+  expect read(file_of(lines, "\n"), :items).map(record => record.id) == ["F1", "F2", "F3"]
+}
