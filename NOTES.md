@@ -1,8 +1,6 @@
 # Notes
 
 ## Open questions
-- Should a line break in an id, a description or a place be refused? It's accepted, as CSV allows. But
-  a stray quote in each of two rows can then join them, and the second is lost as a record (rule 6).
 - Should a model number that ends in s stay apart from the one without it? "Galaxy A10s" is matched to
   "Galaxy A10" (rule 7). Keeping them apart would also part "PS5s" from "PS5".
 
@@ -21,6 +19,8 @@
 - A mistake in a file is reported with its line, and then no report is printed. Only the first is.
 - A blank or repeated id, a description with no words and a missing date are mistakes. So is a line
   of a list with only one entry. Rows whose cells are all blank are skipped.
+- A quoted cell may have several lines. It's a mistake if they read as the end of one row and the start
+  of another, with a date in its column, since two stray quotes or ditto marks make such a cell.
 - Lines end in LF or CR LF. A file whose lines end in CR alone is refused.
 - Dates aren't compared with today's, so one in the future is accepted.
 - Nothing is remembered between runs. The clerk removes returned items and settled claims.

@@ -87,8 +87,8 @@ The proofs rely on the claims of Stet's own libraries, such as csv and unicode.
   row's id, description, place and date. No two have the same id. The report is given all of those
   records, and isn't begun if any of the four files couldn't be read or was refused.
 - Only tested: that a good file is accepted, and which mistake and line a bad one is refused for.
-- A row is what CSV says it is. Two stray quotes that happen to make a valid cell join the lines
-  between them into one row.
+- The proof takes a row to be what CSV says it is. That two stray quotes can't join two good rows into
+  one is only tested. They still can if one of the rows also has a bad date or too few cells.
 
 **Rankings and verdicts** (src/ranking.stet, src/office.stet)
 - Proved: no item that was found before the day of the loss is ranked. Every other item that shares a

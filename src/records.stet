@@ -3,6 +3,7 @@ import csv
 import time
 import unicode
 import ./problem { Problem }
+import ./quotes
 import ./words { Word }
 
 // A found item or a claim. The texts are as they were typed.
@@ -74,6 +75,9 @@ fn read_rows(text: Str, source: Source) -> List<Record> {
     prove are_cells(row, reader.row)
     if reader.row.all(cell => cell.is_blank()) { continue }
 
+    date_at = reader.names.find(source.date_column) else panic("the header has been checked")
+    quotes.check_row(reader.row, date_at, reader.line)
+
     record = read_record(reader, source)
     if lines_by_id.get(record.id) is some(earlier) {
       fail Problem { line: reader.line, message: "the id {record.id} is also on line {earlier}" }
@@ -100,6 +104,8 @@ fn read_header(text: Str, source: Source) -> csv.Reader {
 
   var reader = csv.named_reader(text, ',')
   proof csv.table_splits_at_first_record(reader.names, csv.without_bom(text, true), ',')
+  quotes.check_header(reader.names, 1)
+
   reader.rename_columns(name => unicode.name_key(name))
   for column in ["id", "description", "place", source.date_column] {
     if not reader.names.has(column) {

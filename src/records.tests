@@ -124,8 +124,8 @@ test "wherever two stray quotes fall, a file is refused or every line is a recor
       var damaged = copy lines
       damaged[second / 5][second % 5] = closed
       text = file_of(damaged, line_end)
-      records = read(text, :items) catch _ { continue }
-      expect (text, records.size) == (text, 3)
+      lost = (3 - read(text, :items).size) catch _ { 0 }
+      expect (text, lost) == (text, 0)
     }
   }
 }
@@ -136,9 +136,14 @@ test "a cell that really has several lines is read, even with commas and dates" 
   lines[2][column] = each(
     "\"black bag\nwith keys, a wallet, a phone, a hat, and a book\"",
     "\"bag, black, leather, old, torn\nwith keys, a wallet, a phone, a hat, and a book\"",
-    "\"2027-01-04, rang, no reply\n2027-01-05, rang, no reply, wrote\"",
+    "\"2027-01-04, rang, no reply\n2027-01-05, rang, no reply\"",
     "\"ticket dated\n2027-01-04\nto York, by Leeds, first class, return, unused\"",
   )
 
   expect read(file_of(lines, "\n"), :items).map(record => record.id) == ["F1", "F2", "F3"]
+}
+
+test "a heading may have several lines" {
+  text = "id,description,place,found_on,\"shelf,\nbox\"\nF1,hat,Hall,2027-01-04,7\n"
+  expect read(text, :items).size == 1
 }
