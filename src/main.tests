@@ -75,6 +75,16 @@ test "a missing file or a wrong option exits with 2" with scenarios {
   })
 }
 
+test "a second file for one option isn't used in place of the first" with scenarios {
+  file = each("found", "claims", "synonyms", "nearby")
+  with_tool(() => {
+    expect run_command("{all_files} --{file} {file}") == CommandResult {
+      exit_code: 2,
+      stderr: "lostmatch: --{file} was given twice (see --help)\n",
+    }
+  })
+}
+
 test "a file that isn't UTF-8 stops the run" with scenarios {
   file = each("found", "claims", "synonyms", "nearby")
   with_tool(() => {
