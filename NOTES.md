@@ -22,6 +22,7 @@
 - A quoted cell may have several lines. It's a mistake if they read as the end of one row and the start
   of another, with a date in its column, since two stray quotes or ditto marks make such a cell.
 - Lines end in LF or CR LF. A file whose lines end in CR alone is refused.
+- An option that is given twice is refused, so that no file is silently left out.
 - Dates aren't compared with today's, so one in the future is accepted.
 - Nothing is remembered between runs. The clerk removes returned items and settled claims.
 - A blank place is never the same as another, or near one.

@@ -71,7 +71,7 @@ fn run(options: Options) {
 }
 
 fn main() -> u8 {
-  options = cli.read<Options>("lostmatch") catch e { return cli.report(e) }
+  options = cli.read<Options>("lostmatch", reject_repeats: true) catch e { return cli.report(e) }
   run(options) catch failure {
     message = match failure {
       :bad_input(text) | :read_failed(text) | :write_failed(text) => text
