@@ -114,35 +114,44 @@ fn Report.verdict_text(self, outcome: Outcome) -> Text {
 fn Report.best_id(self, outcome: Outcome) -> Text { @inputs.items[outcome.candidates[0].item].id }
 
 fn Report.description_reason(self, at: Size, candidate: Candidate) -> Text {
-  lost = @inputs.claims[at]
-  found = @inputs.items[candidate.item]
+  lost = @spellings(@inputs.claims[at])
+  found = @spellings(@inputs.items[candidate.item])
   lost_terms = @office.claims[at].terms
   found_terms = @office.items[candidate.item].terms
 
   shared = lost_terms.filter(term => found_terms.has(term)).map(term => {
-    claimed = @spelling(lost, term)
-    logged = @spelling(found, term)
+    claimed = lost.of(term)
+    logged = found.of(term)
     if claimed == logged { claimed } else { "{claimed} = {logged}" }
   })
 
   var reason = "both say {shared.join(", ")}"
-  reason.add(@unshared("claim", lost, lost_terms, found_terms))
-  reason.add(@unshared("item", found, found_terms, lost_terms))
+  reason.add(unshared("claim", lost, lost_terms, found_terms))
+  reason.add(unshared("item", found, found_terms, lost_terms))
   if descriptions.colors_clash(lost_terms, found_terms) { reason.add("; halved, as colors differ") }
 
   reason
 }
 
-fn Report.unshared(self, side: Str, record: Record, terms: [Term], others: [Term]) -> Text {
-  spellings = terms.filter(term => not others.has(term)).map(term => @spelling(record, term))
-  if spellings.is_empty() { "" } else { "; only the {side} says {spellings.join(", ")}" }
+fn unshared(side: Str, spellings: Spellings, terms: [Term], others: [Term]) -> Text {
+  extra = terms.filter(term => not others.has(term)).map(term => spellings.of(term))
+  if extra.is_empty() { "" } else { "; only the {side} says {extra.join(", ")}" }
 }
 
-fn Report.spelling(self, record: Record, term: Term) -> Text {
-  word = record.description_words.first_where(
-    each => @inputs.synonyms.meaning(each.stem) == term.meaning
-  ) else panic("a record's terms come from its words")
-  word.spelling
+// How one description first spells each of its meanings.
+type Spellings { by_meaning: Map<Text, Text> }
+
+fn Report.spellings(self, record: Record) -> Spellings {
+  var by_meaning = Map<Text, Text>()
+  for word in record.description_words {
+    _ = by_meaning.get_or_insert(@inputs.synonyms.meaning(word.stem), word.spelling)
+  }
+
+  Spellings { by_meaning }
+}
+
+fn Spellings.of(self, term: Term) -> Text {
+  @by_meaning.get(term.meaning) else panic("a record's terms come from its words")
 }
 
 fn place_reason(lost: Record, found: Record, score: Score) -> Text {
