@@ -7,6 +7,10 @@ test "case, accents and punctuation are dropped" {
   expect spellings(" -- ' ") == ""
 }
 
+test "a stroke through a letter, or a missing dot, is dropped as an accent is" {
+  expect spellings("Łódź Nørreport Đà Kadıköy KADIKÖY") == "lodz norreport da kadikoy kadikoy"
+}
+
 // A mark that stuck to a word would hide it from the list of synonyms.
 test "every space and punctuation mark but an apostrophe ends a word" {
   ranges = unicode.category_ranges(each("P", "Z")) else panic("both are categories")
