@@ -1,6 +1,7 @@
 // Splits what people type into words that can be compared.
 part plurals
 
+import text_search
 import unicode
 
 // `spelling` is for showing, and `stem` is for comparing: "keys" and "key" have the same stem.
@@ -22,7 +23,10 @@ pub fn words_in(piece: Str) -> List<Word> {
   var words = List<Word>()
   plain = simplify(piece)
   for part in unicode.split_where(plain, c => not is_in_word(c)) {
-    spelling = part.trim_chars("'")
+    // This drops the accents that `simplify` can't take apart, as in "ø". It comes after the split,
+    // since it would also turn some punctuation into apostrophes.
+    folded = text_search.fold(part)
+    spelling = folded.trim_chars("'")
     if not spelling.is_empty() { words.push(Word { spelling, stem: stem_of(spelling) }) }
   }
 
