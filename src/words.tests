@@ -27,6 +27,12 @@ test "a trademark sign isn't part of its word" {
   expect spellings("Thermos{each("™", "℠", "®", "©")} flask") == "thermos flask"
 }
 
+test "a symbol or a fraction isn't part of the word beside it" {
+  expect spellings("backpackⓇ") == "backpack r"
+  expect spellings("Chanel №5") == spellings("Chanel No. 5")
+  expect spellings("size 9½") == spellings("size 9 1/2")
+}
+
 test "a possessive may have any kind of apostrophe" {
   expect spellings("child{each("'", "’", "ʼ", "＇")}s") == "child's"
 }
