@@ -33,6 +33,18 @@ test "a symbol or a fraction isn't part of the word beside it" {
   expect spellings("size 9½") == spellings("size 9 1/2")
 }
 
+test "no symbol or fraction changes the words on either side of it" {
+  ranges = unicode.category_ranges("S") else panic("it's a category")
+  fractions = [0xbc, 0xbe, 0x2150, 0x215f, 0x2189, 0x2189]
+  for range in (ranges + fractions).chunks(2) {
+    for code in range[0]..=range[1] {
+      sign = Char.of(u32(code)) else panic("no symbol is a surrogate")
+      spelled = spellings("bag{sign}hat")
+      expect spelled.starts_with("bag ") and spelled.ends_with(" hat")
+    }
+  }
+}
+
 test "a possessive may have any kind of apostrophe" {
   expect spellings("child{each("'", "’", "ʼ", "＇")}s") == "child's"
 }
