@@ -29,7 +29,7 @@
 - A word's repeats and the order of words don't count in a description, but they do in a place's name.
 - Synonyms apply to the words of a place's name too. An entry of several words is refused, since
   phrases that overlap ("cell phone", "phone case") could let a swap change a ranking.
-- A trademark sign ends a word, as punctuation does, so "Thermos™" is "thermos".
+- A symbol or a fraction ends a word, as punctuation does, so "Thermos™" is "thermos" and "9½" is "9 1/2".
 - A hyphen separates words, so "t-shirt" is two, and can't be listed as a synonym.
 - A synonym of a color or a detail is one too. A filler that's listed as a synonym is no longer ignored.
 - A description that names no thing, such as "small and black", matches nothing.

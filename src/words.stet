@@ -37,9 +37,7 @@ pub fn words_in(piece: Str) -> List<Word> {
 fn simplify(text: Str) -> Text {
   if text.is_ascii() { return text.lower_ascii() }
 
-  // These two signs would be spelled out, and "backpack™" would become "backpacktm".
-  without_signs = text.replace("™", " ").replace("℠", " ")
-  decomposed = unicode.nfkd(unicode.fold_full(unicode.nfkd(without_signs)))
+  decomposed = unicode.nfkd(unicode.fold_full(unicode.nfkd(with_signs_apart(text))))
   var plain = ""
   for c in decomposed.chars {
     is_accent = c is '\u{300}'..='\u{36f}'
@@ -48,6 +46,32 @@ fn simplify(text: Str) -> Text {
   }
 
   unicode.nfc(plain)
+}
+
+// Some signs are about to be spelled out, and mustn't join a word: "9½" isn't "91/2". A trademark
+// sign says nothing about an object, so it's dropped.
+fn with_signs_apart(text: Str) -> Text {
+  var apart = ""
+  for c in text.chars {
+    if c is '™' | '℠' {
+      apart.push(' ')
+    } else if is_sign(c) {
+      apart.add(" {c} ")
+    } else {
+      apart.push_char(c)
+    }
+  }
+
+  apart
+}
+
+fn is_sign(c: Char) -> Bool {
+  is_fraction = c is '¼'..='¾' | '⅐'..='⅟' | '↉'
+
+  // Chinese radicals are classed as symbols, but stand for letters in text that's copied from a
+  // PDF.
+  is_radical = c is '\u{2e9f}' | '\u{2ef3}' | '\u{2f00}'..='\u{2fd5}'
+  is_fraction or (unicode.category(c).label.starts_with("S") and not is_radical)
 }
 
 fn is_in_word(c: Char) -> Bool {

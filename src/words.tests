@@ -40,7 +40,12 @@ test "no symbol or fraction changes the words on either side of it" {
     for code in range[0]..=range[1] {
       sign = Char.of(u32(code)) else panic("no symbol is a surrogate")
       spelled = spellings("bag{sign}hat")
-      expect spelled.starts_with("bag ") and spelled.ends_with(" hat")
+      letter = unicode.nfkc("{sign}")
+      if unicode.script(sign) == :han and letter != "{sign}" {
+        expect spelled == "bag{letter}hat"
+      } else {
+        expect spelled.starts_with("bag ") and spelled.ends_with(" hat")
+      }
     }
   }
 }
