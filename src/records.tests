@@ -147,3 +147,18 @@ test "a heading may have several lines" {
   text = "id,description,place,found_on,\"shelf,\nbox\"\nF1,hat,Hall,2027-01-04,7\n"
   expect read(text, :items).size == 1
 }
+
+test "a blank line is skipped, even if it has spaces or the wrong number of commas" {
+  blank = each(" ", "\t", ",,", ",,,,,,")
+  expect read("{header}F1,hat,Hall,2027-01-04\n{blank}\n", :items).size == 1
+  expect read("{blank}\n{header}F1,hat,Hall,2027-01-04\n", :items).size == 1
+}
+
+test "two columns that are ignored may have the same name" {
+  text = "id,description,place,found_on,Notes,Notes\nF1,hat,Hall,2027-01-04,wet,torn\n"
+  expect read(text, :items).size == 1
+}
+
+test "a mistake in the header is reported with the header's line" {
+  expect read("\n\n{header}", :claims) fails Problem { line: 3, .. }
+}
