@@ -162,3 +162,37 @@ test "two columns that are ignored may have the same name" {
 test "a mistake in the header is reported with the header's line" {
   expect read("\n\n{header}", :claims) fails Problem { line: 3, .. }
 }
+
+type Blank = Int where 0 <= it <= 7
+
+fn blank_line(commas: Blank) -> Text { " ,".repeat(commas) + "\u{a0}\n" }
+
+test "blank rows and other columns change no record, wherever they are" (
+  turn: u8,
+  blanks: List<(u8, Blank)>,
+  extras: List<(u8, Bool)>,
+) {
+  plain = sheet(Int(turn) % 5)
+  var lines = copy plain
+  for (position, is_named) in extras {
+    for at, edit cells in lines {
+      extra = if at > 0 { "x" } else if is_named { "notes" } else { "" }
+      cells.insert(Int(position) % (cells.size + 1), extra)
+    }
+  }
+
+  var typed = lines.map(cells => file_of([cells], "\n"))
+  for (position, commas) in blanks {
+    typed.insert(Int(position) % (typed.size + 1), blank_line(commas))
+  }
+
+  expect read(typed.join(""), :items) == read(file_of(plain, "\n"), :items)
+}
+
+test "a column that's read can't be there twice" {
+  column = each("ID", "description", " Place", "found_on")
+  expect read("id,description,place,found_on,{column}\n", :items) fails Problem {
+    line: 1,
+    message: "two columns have the same name",
+  }
+}
