@@ -17,6 +17,7 @@
 ## Other rules that a user would notice
 - Items with the same score keep the order of their file.
 - A mistake in a file is reported with its line, and then no report is printed. Only the first is.
+- A column that is read may appear only once. Other columns may repeat a name.
 - A blank or repeated id, a description with no words and a missing date are mistakes. So is a line
   of a list with only one entry. Rows whose cells are all blank are skipped.
 - A quoted cell may have several lines. It's a mistake if they read as the end of one row and the start

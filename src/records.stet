@@ -58,14 +58,18 @@ fn read_rows(text: Str, source: Source) -> List<Record> {
 
   claim if succeeds { result.all_distinct(record => record.id) }
 
-  var reader = read_header(text, source)
+  var reader = csv.reader(text, ',')
+  if not next_row(edit reader) {
+    fail Problem { line: 1, message: "there's no column named id" }
+  }
+
+  columns = read_header(reader.row, source, reader.line)
   var records = List<Record>(), lines_by_id = Map<Text, Int>()
   spec header = rows_of(text)[0]
   spec var done = rows_of(text)[..0]
-  while reader.next() {
-    invariant reader.separator_byte() == ',' and not reader.is_exact()
-    invariant are_headings(header, reader.names)
-    invariant done + csv.table_of(reader.remaining(), ',') == rows_of(text)[1..]
+  while next_row(edit reader) {
+    invariant is_plain(reader)
+    invariant done + filled_rows(reader.remaining()) == rows_of(text)[1..]
     invariant are_records_of(records, header, done, source)
     invariant every record in records { lines_by_id.has(record.id) and record.has_its_own_words() }
     invariant records.all_distinct(record => record.id)
@@ -73,12 +77,8 @@ fn read_rows(text: Str, source: Source) -> List<Record> {
     spec row = rows_of(text)[1 + done.size]
     spec done = done + [row]
     prove are_cells(row, reader.row)
-    if reader.row.all(cell => cell.is_blank()) { continue }
 
-    date_at = reader.names.find(source.date_column) else panic("the header has been checked")
-    quotes.check_row(reader.row, date_at, reader.line)
-
-    record = read_record(reader, source)
+    record = read_record(reader.row, columns, reader.line)
     if lines_by_id.get(record.id) is some(earlier) {
       fail Problem { line: reader.line, message: "the id {record.id} is also on line {earlier}" }
     }
@@ -91,67 +91,99 @@ fn read_rows(text: Str, source: Source) -> List<Record> {
   records
 }
 
-// Returns a reader of the rows below the header.
-fn read_header(text: Str, source: Source) -> csv.Reader {
-  claim if succeeds { result.separator_byte() == ',' and not result.is_exact() }
-  claim if succeeds {
-    rows_of(text).size > 0 and are_headings(rows_of(text)[0], result.names)
+// Moves to the next row that isn't blank, or returns false if there's none.
+fn next_row(edit reader: csv.Reader) -> Bool {
+  proved require is_plain(reader)
+
+  spec rows = filled_rows((old reader).remaining())
+  claim is_plain(reader)
+  claim if succeeds { result == (rows.size > 0) }
+  claim if succeeds and result {
+    are_cells(rows[0], reader.row) and rows[1..] == filled_rows(reader.remaining())
   }
 
-  claim if succeeds {
-    rows_of(text).size > 0 and rows_of(text)[1..] == csv.table_of(result.remaining(), ',')
+  while reader.next() {
+    invariant is_plain(reader) and filled_rows(reader.remaining()) == rows
+
+    if not reader.row.all(cell => cell.is_blank()) { return true }
   }
 
-  var reader = csv.named_reader(text, ',')
-  proof csv.table_splits_at_first_record(reader.names, csv.without_bom(text, true), ',')
-  quotes.check_header(reader.names, 1)
-
-  reader.rename_columns(name => unicode.name_key(name))
-  for column in ["id", "description", "place", source.date_column] {
-    if not reader.names.has(column) {
-      fail Problem { line: 1, message: "there's no column named {column}" }
-    }
-  }
-
-  reader
+  false
 }
 
-fn read_record(reader: csv.Reader, source: Source) -> Record {
-  line = reader.line
-  id = cell(reader, "id")
+// How many columns the header has, and the positions of those that are read.
+data Columns { count: Size, id: Size, description: Size, place: Size, date: Size }
+
+fn read_header(headings: [Text], source: Source, line: Int) -> Columns {
+  quotes.check_header(headings, line)
+  Columns {
+    count: headings.size,
+    id: find_column(headings, "id", line),
+    description: find_column(headings, "description", line),
+    place: find_column(headings, "place", line),
+    date: find_column(headings, source.date_column, line),
+  }
+}
+
+fn find_column(headings: [Text], name: Str, line: Int) -> Size {
+  claim if succeeds {
+    result < headings.size and is_heading(headings[result], name)
+  }
+
+  at = headings.find_where(heading => unicode.name_key(heading) == name)
+    else fail Problem { line, message: "there's no column named {name}" }
+  if headings[at + 1..].any(heading => unicode.name_key(heading) == name) {
+    fail Problem { line, message: "two columns have the same name" }
+  }
+
+  at
+}
+
+fn read_record(row: [Text], columns: Columns, line: Int) -> Record {
+  if row.size != columns.count {
+    fail Problem { line, message: "a row has a different number of cells than the header" }
+  }
+
+  quotes.check_row(row, columns.date, line)
+
+  id = unicode.trim(row[columns.id])
   if id.is_empty() { fail Problem { line, message: "the id is blank" } }
 
-  description = cell(reader, "description")
+  description = unicode.trim(row[columns.description])
   description_words = words.split(description)
   if description_words.is_empty() {
     fail Problem { line, message: "the description has no words" }
   }
 
-  typed_date = cell(reader, source.date_column)
+  typed_date = unicode.trim(row[columns.date])
   date = time.Date.parse(typed_date)
     else fail Problem { line, message: "expected a date as YYYY-MM-DD, not \"{typed_date}\"" }
 
-  place = cell(reader, "place")
+  place = unicode.trim(row[columns.place])
   Record { id, description, description_words, place, place_words: words.split(place), date }
 }
 
-fn cell(reader: csv.Reader, column: Str) -> Text {
-  unicode.trim(reader.get(column) else panic("the header has been checked"))
+spec fn is_plain(reader: csv.Reader) -> Bool {
+  reader.separator_byte() == ',' and not reader.is_exact()
 }
 
-// The bytes of each cell in each row, as the csv library's own specification gives them.
-spec fn rows_of(text: Str) -> [List<List<u8>>] { csv.table_of(csv.without_bom(text, true), ',') }
+spec fn rows_of(text: Str) -> [List<List<u8>>] { filled_rows(csv.without_bom(text, true)) }
 
-// Is true if each row that isn't blank has its record, in the same order.
+// The bytes of each cell in each row that isn't blank, as the csv library's own specification gives
+// them.
+spec fn filled_rows(text: [u8]) -> [List<List<u8>>] {
+  csv.table_of(text, ',').filter(row => not is_blank(row))
+}
+
+// Is true if each row has its record, in the same order.
 spec fn are_records_of(
   records: [Record],
   header: [List<u8>],
   rows: [List<List<u8>>],
   source: Source,
 ) -> Bool {
-  filled = rows.filter(row => not is_blank(row))
-  records.size == filled.size
-    and every at, record in records { is_record_of(record, header, filled[at], source) }
+  records.size == rows.size
+    and every at, record in records { is_record_of(record, header, rows[at], source) }
 }
 
 spec fn is_blank(row: [List<u8>]) -> Bool {
@@ -181,10 +213,6 @@ spec fn is_heading(typed: [u8], column: Str) -> Bool {
 }
 
 spec fn is_text(bytes: [u8]) -> Bool { bytes.size <= Size.max_items() and is_utf8(bytes) }
-
-spec fn are_headings(header: [List<u8>], columns: [Text]) -> Bool {
-  header.size == columns.size and every at, column in columns { is_heading(header[at], column) }
-}
 
 spec fn are_cells(row: [List<u8>], cells: [Text]) -> Bool {
   row.size == cells.size and every at, cell in cells { row[at] == cell }
