@@ -22,3 +22,7 @@ test "a comment can't hide the lines after it, in a file whose lines end in CR a
 
   expect "{sizes("# Synonyms\r\nbag, sack\r\n# The end\r")}" == "[[1, 1]]"
 }
+
+test "a comment is still one when two saved lists are joined" {
+  expect "{sizes("\u{feff}wallet, billfold\n\u{feff}# purse, handbag\n")}" == "[[1, 1]]"
+}
