@@ -26,3 +26,10 @@ test "a comment can't hide the lines after it, in a file whose lines end in CR a
 test "a comment is still one when two saved lists are joined" {
   expect "{sizes("\u{feff}wallet, billfold\n\u{feff}# purse, handbag\n")}" == "[[1, 1]]"
 }
+
+test "a line that looks like a comment is one" {
+  unseen = ["", "\u{feff}", "\u{200b}", "\u{200e}"]
+  indent = each("", " ", "\t", "\u{a0}", "\u{3000}")
+  space = each(" ", "\t", "\u{a0}", "\u{2009}", "\u{3000}")
+  expect read("\n{each(unseen)}{indent}#{each(unseen)}{space}purse, handbag").is_empty()
+}
