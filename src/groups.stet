@@ -1,6 +1,7 @@
 // Reads the layout that the synonyms and the nearby places share: a group on each line, with
 // commas between its entries.
 import csv
+import unicode
 import ./problem { Problem }
 import ./words { Word }
 
@@ -11,8 +12,7 @@ pub fn read(text: Str) -> List<Group> {
   for index, content in text.lines() {
     line = index + 1
 
-    // A comment needs its space, since a line may begin with a place such as "#12 bus".
-    if content.words().first() == "#" {
+    if is_comment(content) {
       // A file whose lines end in CR alone is all one line here, and mustn't pass for a comment.
       if content.trim().has('\r') {
         fail Problem { line, message: "a CR isn't followed by an LF" }
@@ -38,4 +38,11 @@ pub fn read(text: Str) -> List<Group> {
   }
 
   groups
+}
+
+// A comment needs its space, since a line may begin with a place such as "#12 bus". What the clerk
+// can't see, such as the byte-order mark of a file that was added to this one, doesn't count.
+fn is_comment(line: Str) -> Bool {
+  visible = unicode.split_where(line, c => unicode.is_default_ignorable(c)).join("")
+  unicode.words(visible).first() == "#"
 }
