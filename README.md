@@ -32,7 +32,9 @@ They're all UTF-8, and example/ has one of each. The last two are optional.
 | `--nearby` | On each line, places that are all near one another, with commas between. Lines aren't joined. |
 
 Dates are YYYY-MM-DD, a place may be blank, and other columns are ignored. In the two lists, a line
-that begins with `#` and a space is a comment. Case, accents and punctuation make no difference.
+that begins with `#` and a space is a comment. Case and accents make no difference. Punctuation and
+symbols separate words, as a space does, and are otherwise ignored. So "I.D." isn't "ID", and "£20" is
+the same as "€20". An apostrophe, ' or ’, doesn't separate words.
 
 ## Plurals
 These plurals are the same word as their singulars, in descriptions, in places and in both lists.
@@ -86,7 +88,8 @@ The proofs rely on the claims of Stet's own libraries, such as csv and unicode.
 - Proved: if a file is accepted, each row that isn't blank has become one record, in order, with that
   row's id, description, place and date. No two have the same id. The report is given all of those
   records, and isn't begun if any of the four files couldn't be read or was refused.
-- Only tested: that a good file is accepted, and which mistake and line a bad one is refused for.
+- Only tested: that a good file is accepted, which mistake and line a bad one is refused for, that each
+  option's file is the one used, and that every word of a description or a place is found.
 - The proof takes a row to be what CSV says it is. That two stray quotes can't join two good rows into
   one is only tested. They still can if one of the rows also has a bad date or too few cells.
 
@@ -102,16 +105,19 @@ The proofs rely on the claims of Stet's own libraries, such as csv and unicode.
   details or fillers. That every other word is a thing is proved.
 
 **The report** (src/report.stet)
-- Proved: the lines made for a claim list its top items in order, and every other item within the
+- Proved: a claim gets a line for each of its top items, in order, and for every other item within the
   margin of the best. Only a match is called MATCH, and it names the best item.
-- Only tested: printing those lines, the rest of their wording, the reasons and the summary.
+- Only tested: that the report passes the records and the margin on unchanged, that it prints every
+  claim, and that an item's line shows that item and its score. So are the rest of the wording, the
+  reasons and the summary.
 
 **Synonyms** (src/synonyms.stet, src/swapping.stet)
 - Proved: the words on a line of the list get one meaning, and joining the lines never gives one
   meaning to words that no chain of lines links.
 - Proved: swapping words of one meaning changes no ranking, score or verdict. That holds for the
   descriptions and places as they're typed, wherever the swapped words stand between spaces or ASCII
-  punctuation. It also holds for the list of nearby places, once that's been split into words.
+  punctuation other than an apostrophe. It also holds for the list of nearby places, once that's been
+  split into words.
 - Only tested: splitting the two lists into entries, that case and accents are dropped, and that other
   punctuation, such as a long dash, ends a word.
 
@@ -126,5 +132,6 @@ The proofs rely on the claims of Stet's own libraries, such as csv and unicode.
 The whole command is also compared with a plain model. The records, both lists, the dates, the margin
 and `--top` are generated, and the words are typed with synonyms, plurals, accents and punctuation.
 
-Every claim is compared with every item. 1,000 claims against 20,000 items take about half a second,
-or 3 seconds if they all describe the same thing.
+Every claim is compared with every item. 1,000 claims against 20,000 items take from half a second to
+3 seconds if the descriptions are a few words long, and about 20 seconds if each claim has 50 words.
+Every item in a near tie is printed, so thousands of items that are alike make a very long report.
