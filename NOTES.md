@@ -3,6 +3,19 @@
 ## Open questions
 - Should a model number that ends in s stay apart from the one without it? "Galaxy A10s" is matched to
   "Galaxy A10" (rule 7). Keeping them apart would also part "PS5s" from "PS5".
+- Should names be safe from the plural rules? "Bracelet engraved Louise" is matched to "bracelet
+  engraved Louis", and "passport Marie Williams" to "passport Mary William" (rule 7). A match that rests
+  on a plural could be held for review, but then so would "keys" and "key".
+- Should currency signs, plus and minus count? "£20 note" is matched to "€20 note", and "Galaxy S21+" to
+  "Galaxy S21". "Level -1" is the same place as "Level 1".
+- Should a lone A or I count? They're fillers, so "Type A charger" is matched to "Type C charger".
+- Should a description that names no thing be refused, or held for review? A claim for "leathers" is
+  told that nothing like it has been found, even when "leathers" are on the shelf.
+- Should an unlikely date be refused? A mistyped year, such as an item found in 0027, silently gives NO
+  MATCH, and an item found in 9999 can be a MATCH.
+- Should "unknown" or "N/A" as a place be read as blank? Two of them earn 25 points as the same place.
+- Should a near tie's list have a limit? 1,000 claims with no place, against 20,000 black umbrellas,
+  print 2 GB.
 
 ## Rules that must always hold
 1. I'm never offered an item that was found before the day I lost mine.
@@ -17,20 +30,21 @@
 ## Other rules that a user would notice
 - Items with the same score keep the order of their file.
 - A mistake in a file is reported with its line, and then no report is printed. Only the first is.
-- A column that is read may appear only once. Other columns may repeat a name.
+- A column that's read may appear only once. Other columns may repeat a name.
 - A blank or repeated id, a description with no words and a missing date are mistakes. So is a line
   of a list with only one entry. Rows whose cells are all blank are skipped.
 - A quoted cell may have several lines. It's a mistake if they read as the end of one row and the start
   of another, with a date in its column, since two stray quotes or ditto marks make such a cell.
 - Lines end in LF or CR LF. A file whose lines end in CR alone is refused.
-- An option that is given twice is refused, so that no file is silently left out.
+- An option that's given twice is refused, so that no file is silently left out.
 - Dates aren't compared with today's, so one in the future is accepted.
 - Nothing is remembered between runs. The clerk removes returned items and settled claims.
 - A blank place is never the same as another, or near one.
 - A word's repeats and the order of words don't count in a description, but they do in a place's name.
 - Synonyms apply to the words of a place's name too. An entry of several words is refused, since
   phrases that overlap ("cell phone", "phone case") could let a swap change a ranking.
-- A symbol or a fraction ends a word, as punctuation does, so "Thermos™" is "thermos" and "9½" is "9 1/2".
+- A trademark sign or a fraction ends a word, so "Thermos™" is "thermos", and "9½" is "9 1/2".
+- A stroke counts as an accent, so "ø" is "o". "Æ" is "ae", and Arabic or Devanagari digits are 0 to 9.
 - A hyphen separates words, so "t-shirt" is two, and can't be listed as a synonym.
 - A synonym of a color or a detail is one too. A filler that's listed as a synonym is no longer ignored.
 - A description that names no thing, such as "small and black", matches nothing.
