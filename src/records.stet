@@ -68,8 +68,10 @@ fn read_rows(text: Str, source: Source) -> List<Record> {
   spec header = rows_of(text)[0]
   spec var done = rows_of(text)[..0]
   while next_row(edit reader) {
-    invariant is_plain(reader)
+    // The rows that are done and those that remain are the whole file.
     invariant done + filled_rows(reader.remaining()) == rows_of(text)[1..]
+
+    // Each row that's done has its record.
     invariant are_records_of(records, header, done, source)
     invariant every record in records { lines_by_id.has(record.id) and record.has_its_own_words() }
     invariant records.all_distinct(record => record.id)

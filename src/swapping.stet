@@ -115,6 +115,7 @@ proof fn same_facts(records: [Record], swapped: [Record], synonyms: Synonyms, ki
   claim every at in 0..records.size {
     identical(Facts.of(records[at], synonyms, kinds), Facts.of(swapped[at], synonyms, kinds))
   } by {
+    // The swapped description has the same meanings, and so the same terms.
     same_meanings(records[at].description_words, swapped[at].description_words, synonyms)
 
     // A place's name goes through the synonyms just as a description does.
