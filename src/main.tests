@@ -1,6 +1,6 @@
 // These tests run the real main on a simulated machine.
 import server/scenarios { CommandResult, run_command, write_file }
-import ./model { Entry, Lists, Word }
+import ./model { Entry, Lists, Place, Word }
 import ./typist { Season, Typist }
 
 const found_file = """
@@ -197,5 +197,16 @@ test "the report agrees with a plain model when any two kinds of word are synony
     Entry { first: word, rest: [:gown], place: :cafe, day: 0 },
   ])
 
+  compare_with_model(entries, entries, Typist.new(lists, :new_year, 0), 10, [entries.size])
+}
+
+// Generated lists seldom give "unknown" or "N/A" a synonym that's also a place.
+test "the report agrees with a plain model on every pair of places" with scenarios {
+  lists = Lists {
+    synonyms: [[each(Word.unknown, :n, :a), each(Word.hat, :hall, :cafe)]],
+    nearby: [[:unknown, :n_a, :campus], [:unknown_hall, :bistro]],
+  }
+
+  entries = Place.all.map(place => Entry { first: :gown, rest: [], place, day: 0 })
   compare_with_model(entries, entries, Typist.new(lists, :new_year, 0), 10, [entries.size])
 }

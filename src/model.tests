@@ -21,19 +21,36 @@ pub table Word | kind: Kind | plural: Str {
   cafe         | :thing     | "cafes"
   bistro       | :thing     | "bistros"
   campus       | :thing     | "campuses"
+  unknown      | :thing     | "unknowns"
+  n            | :thing     | "n"
+  a            | :filler    | "a"
 }
 
-pub type Place = hall | cafe | bistro | campus | campus_cafe | cafe_campus | the_hall | blank
+pub type Place =
+  | hall
+  | cafe
+  | bistro
+  | campus
+  | campus_cafe
+  | cafe_campus
+  | the_hall
+  | unknown_hall
+  | unknown
+  | n_a
+  | blank
 
 pub table words_of(place: Place) -> List<Word> {
-  :hall        => [Word.hall]
-  :cafe        => [Word.cafe]
-  :bistro      => [Word.bistro]
-  :campus      => [Word.campus]
-  :campus_cafe => [Word.campus, :cafe]
-  :cafe_campus => [Word.cafe, :campus]
-  :the_hall    => [Word.the, :hall]
-  :blank       => []
+  :hall         => [Word.hall]
+  :cafe         => [Word.cafe]
+  :bistro       => [Word.bistro]
+  :campus       => [Word.campus]
+  :campus_cafe  => [Word.campus, :cafe]
+  :cafe_campus  => [Word.cafe, :campus]
+  :the_hall     => [Word.the, :hall]
+  :unknown_hall => [Word.unknown, :hall]
+  :unknown      => [Word.unknown]
+  :n_a          => [Word.n, :a]
+  :blank        => []
 }
 
 // The lines of the clerk's two lists.
@@ -101,7 +118,9 @@ fn Lists.thought(self, entry: Entry) -> Thought {
     }
   }
 
-  Thought { things, colors, details, place: @name_of(entry.place), day: entry.day }
+  name = @name_of(entry.place)
+  is_known = name != @name_of(:unknown) and name != @name_of(:n_a)
+  Thought { things, colors, details, place: if is_known { name } else { [] }, day: entry.day }
 }
 
 fn Lists.name_of(self, place: Place) -> List<Word> {

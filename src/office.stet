@@ -4,6 +4,7 @@ import ./places { Nearby }
 import ./ranking { Candidate, Facts, Score }
 import ./records { Record }
 import ./synonyms { Synonyms }
+import ./words { Word }
 
 // Two scores are nearly the same if they differ by no more than this.
 pub type Margin = Int where 0 <= it <= 100
@@ -142,6 +143,38 @@ pub proof fn no_item_is_matched_twice(office: Office, one: Size, other: Size) {
   spec second = office.decide(other)
   claim if first.verdict is :matched and second.verdict is :matched {
     first.candidates[0].item != second.candidates[0].item
+  }
+}
+
+// That holds on either side, whatever the list of nearby places says.
+pub proof fn unknown_places_earn_nothing(
+  claims: [Record],
+  items: [Record],
+  synonyms: Synonyms,
+  nearby: Nearby,
+  margin: Margin,
+  at: Size,
+) {
+  require at < claims.size
+
+  claim every offer in Office.new(claims, items, synonyms, nearby, margin).decide(at).candidates {
+    if nobody_knows(claims[at].place_words, synonyms)
+        or nobody_knows(items[offer.item].place_words, synonyms) {
+      offer.score.closeness.points == 0
+    }
+  }
+}
+
+// Is true if a place's name is blank, or means just "unknown" or "N/A".
+spec fn nobody_knows(name: [Word], synonyms: Synonyms) -> Bool {
+  match name {
+    [] => true
+    [word] => synonyms.meaning(word.stem) == synonyms.meaning("unknown")
+    [first, second] => {
+      synonyms.meaning(first.stem) == synonyms.meaning("n")
+        and synonyms.meaning(second.stem) == synonyms.meaning("a")
+    }
+    else => false
   }
 }
 

@@ -258,3 +258,25 @@ test "a synonym of unknown isn't a place, even if the nearby list names it" {
 
     """
 }
+
+fn report_on_places(lost: Str, found: Str) -> Text {
+  report_on(
+    ["C1,hat,{lost},2027-01-04"],
+    ["F1,hat,{found},2027-01-04"],
+    listed: "unsure, unknown",
+    near: "Hall, unknown, N/A",
+  )
+}
+
+test "however an unknown place is typed, the report is that of a blank one" {
+  names = ["unknown", "UNKNOWN?", "(Unknowns)", "unsure", "N/A", "n.a.", "n / a", "?"]
+  name = each(names)
+  for other in names {
+    expect report_on_places(name, other) == report_on_places("", "")
+  }
+
+  for other in ["", "Hall", "Yard", "Unknown Pleasures bar"] {
+    expect report_on_places(name, other) == report_on_places("", other)
+    expect report_on_places(other, name) == report_on_places(other, "")
+  }
+}
