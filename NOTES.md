@@ -13,7 +13,6 @@
   told that nothing like it has been found, even when "leathers" are on the shelf.
 - Should an unlikely date be refused? A mistyped year, such as an item found in 0027, silently gives NO
   MATCH, and an item found in 9999 can be a MATCH.
-- Should "unknown" or "N/A" as a place be read as blank? Two of them earn 25 points as the same place.
 - Should a near tie's list have a limit? 1,000 claims with no place, against 20,000 black umbrellas,
   print 2 GB.
 
@@ -26,6 +25,7 @@
 6. A record that can't be read stops the run, and is never silently left out.
 7. I'm never told MATCH when my description and the item's each name a thing that the other doesn't.
 8. Writing a noun as a plural of a form that README.md covers never changes a ranking or a verdict.
+9. A place that nobody knows never earns points.
 
 ## Other rules that a user would notice
 - Items with the same score keep the order of their file.
@@ -39,7 +39,6 @@
 - An option that's given twice is refused, so that no file is silently left out.
 - Dates aren't compared with today's, so one in the future is accepted.
 - Nothing is remembered between runs. The clerk removes returned items and settled claims.
-- A blank place is never the same as another, or near one.
 - A word's repeats and the order of words don't count in a description, but they do in a place's name.
 - Synonyms apply to the words of a place's name too. An entry of several words is refused, since
   phrases that overlap ("cell phone", "phone case") could let a swap change a ranking.

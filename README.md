@@ -36,6 +36,11 @@ that begins with `#` and a space is a comment. Case and accents make no differen
 symbols separate words, as a space does, and are otherwise ignored. So "I.D." isn't "ID", and "£20" is
 the same as "€20". An apostrophe, ' or ’, doesn't separate words.
 
+A place that's only "unknown" or "N/A" is treated and printed as a blank one is, even if the nearby list
+names it. It's never the same as another place, or near one. The two names are compared as any place
+is, so "n/a" counts, and with the synonyms `unknown, unsure`, so does "unsure". A longer name, such as
+"Unknown Pleasures bar", is a place.
+
 ## Plurals
 These plurals are the same word as their singulars, in descriptions, in places and in both lists.
 
@@ -101,8 +106,10 @@ The proofs rely on the claims of Stet's own libraries, such as csv and unicode.
 - Proved: a near tie counts just the items within the margin of the best. A contested item's rivals
   are just the other claims that score it higher or within the margin, each once.
 - Proved: no item is matched to two claims in one run.
-- Only tested: the points that each part earns, which places are near, and which words are colors,
-  details or fillers. That every other word is a thing is proved.
+- Proved: an item earns no points for its place if that or the claim's is blank, "unknown" or "N/A",
+  or has synonyms in place of those words.
+- Only tested: the other points that each part earns, which places are near, and which words are
+  colors, details or fillers. That every other word is a thing is proved.
 
 **The report** (src/report.stet)
 - Proved: a claim gets a line for each of its top items, in order, and for every other item within the

@@ -35,7 +35,11 @@ pub fn Office.new(
 spec fn are_facts_of(facts: [Facts], records: [Record], synonyms: Synonyms) -> Bool {
   facts.size == records.size and every at, record in records {
     facts[at].date == record.date
-      and facts[at].place == synonyms.meanings_of(record.place_words)
+      and (if nobody_knows(record.place_words, synonyms) {
+        facts[at].place.is_empty()
+      } else {
+        facts[at].place == synonyms.meanings_of(record.place_words)
+      })
       and facts[at].terms
         == Kinds.new(synonyms).terms(synonyms.meanings_of(record.description_words))
   }

@@ -1,9 +1,19 @@
 // The places that the clerk says are near one another.
 import ./groups { Group }
 import ./synonyms { Synonyms }
+import ./words { Word }
 
 // The meanings of the words in a place's name. It's empty if the place isn't known.
 pub type Place = List<Text>
+
+// What people write in place of leaving a blank.
+const unknown_names: List<List<Word>> = [words.split("unknown"), words.split("N/A")]
+
+// Returns the place that a record's words name.
+pub fn named(name: [Word], synonyms: Synonyms) -> Place {
+  place = synonyms.meanings_of(name)
+  if unknown_names.any(unknown => synonyms.meanings_of(unknown) == place) { [] } else { place }
+}
 
 pub table Closeness | points: Int {
   same              | 25

@@ -11,7 +11,7 @@ pub data Facts { terms: List<Term>, place: Place, date: time.Date }
 pub fn Facts.of(record: Record, synonyms: Synonyms, kinds: Kinds) -> Facts {
   Facts {
     terms: kinds.terms(synonyms.meanings_of(record.description_words)),
-    place: synonyms.meanings_of(record.place_words),
+    place: places.named(record.place_words, synonyms),
     date: record.date,
   }
 }

@@ -52,7 +52,7 @@ fn Report.claim_lines(self, at: Size, outcome: Outcome) -> List<Text> {
   }
 
   lost = @inputs.claims[at]
-  place = if lost.place_words.is_empty() { "" } else { " at {lost.place}" }
+  place = if @office.claims[at].place.is_empty() { "" } else { " at {lost.place}" }
   var lines: List<Text> = [
     "Claim {lost.id}: {lost.description} (lost {lost.date}{place})",
     "  {@verdict_text(outcome)}",
@@ -68,7 +68,7 @@ fn Report.claim_lines(self, at: Size, outcome: Outcome) -> List<Text> {
     score = candidate.score
     lines.push(@item_line(index, candidate))
     lines.push("       description {score.description}: {@description_reason(at, candidate)}")
-    lines.push("       place {score.closeness.points}: {place_reason(lost, found, score)}")
+    lines.push("       place {score.closeness.points}: {@place_reason(lost, candidate)}")
     lines.push("       date {score.date_points()}: {date_reason(found, score)}")
   }
 
@@ -154,12 +154,13 @@ fn Spellings.of(self, term: Term) -> Text {
   @by_meaning.get(term.meaning) else panic("a record's terms come from its words")
 }
 
-fn place_reason(lost: Record, found: Record, score: Score) -> Text {
-  match score.closeness {
+fn Report.place_reason(self, lost: Record, candidate: Candidate) -> Text {
+  found = @inputs.items[candidate.item]
+  match candidate.score.closeness {
     :same => "found at {found.place}, the same place"
     :near => "found at {found.place}, near {lost.place}"
     :elsewhere => "found at {found.place}, not near {lost.place}"
-    :unknown if found.place_words.is_empty() => "where it was found isn't known"
+    :unknown if @office.items[candidate.item].place.is_empty() => "where it was found isn't known"
     :unknown => "found at {found.place}, but the claim gives no place"
   }
 }
