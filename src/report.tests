@@ -280,3 +280,32 @@ test "however an unknown place is typed, the report is that of a blank one" {
     expect report_on_places(other, name) == report_on_places(other, "")
   }
 }
+
+test "a claim that names no thing is held, and such items are listed" {
+  claims = [
+    "C1,leathers,Hall,2027-01-04",
+    "C2,small and black,Hall,2027-01-04",
+    "C3,black hat,Hall,2027-01-04",
+  ]
+
+  items = [
+    "F1,leathers,Hall,2027-01-04",
+    "F2,black umbrella,Hall,2027-01-04",
+    "F3,big and red,Hall,2027-01-04",
+  ]
+
+  expect report_on(claims, items) == """
+    Claim C1: leathers (lost 2027-01-04 at Hall)
+      REVIEW: the description names no thing
+
+    Claim C2: small and black (lost 2027-01-04 at Hall)
+      REVIEW: the description names no thing
+
+    Claim C3: black hat (lost 2027-01-04 at Hall)
+      NO MATCH: nothing like it has been found on or after that day
+
+    3 claims: 0 matched, 2 held for review, 1 with no match
+    Items that name no thing, and so are never offered: F1, F3
+
+    """
+}
