@@ -160,8 +160,8 @@ fn Office.score(self, lost: Thought, found: Thought) -> Int? {
   description_points(lost, found) + @place_points(lost.place, found.place) + date_points
 }
 
-// Returns each claim's verdict and then its ranking, and last the summary, as the report words
-// them.
+// Returns each claim's verdict and then its ranking, and last the summary and the items that name
+// no thing, as the report words them.
 pub fn outline(claims: [Entry], items: [Entry], lists: Lists, margin: Int, top: Int) -> List<Text> {
   office = Office {
     claims: claims.map(entry => lists.thought(entry)),
@@ -195,10 +195,22 @@ pub fn outline(claims: [Entry], items: [Entry], lists: Lists, margin: Int, top: 
   lines.push(
     "{claims.size.with_noun("claim", "claims")}: {counts[0]} matched, {counts[1]} held for review, {counts[2]} with no match"
   )
+
+  var vague = List<Text>()
+  for at, found in office.items {
+    if found.things.is_empty() { vague.push("F{at}") }
+  }
+
+  if not vague.is_empty() {
+    lines.push("Items that name no thing, and so are never offered: {vague.join(", ")}")
+  }
+
   lines
 }
 
 fn Office.verdict(self, at: Int, ranked: [(Int, Int)]) -> Text {
+  if @claims[at].things.is_empty() { return "REVIEW: the description names no thing" }
+
   (item, best) =
     ranked.first() else return "NO MATCH: nothing like it has been found on or after that day"
 

@@ -62,6 +62,9 @@ pub fn Office.decide(self, at: Size) -> Outcome {
   claim result.candidates == ranking.rank(@claims[at], @items, @nearby)
   claim (result.verdict is :no_match) == result.candidates.is_empty()
 
+  // Nobody is sent away for a description that no item could have fitted.
+  claim if result.verdict is :no_match { has_a_thing(@claims[at]) }
+
   // A claim is held as a near tie just when its two best items score nearly the same.
   claim (result.verdict is :near_tie(_))
     == (result.candidates is [best, next, ..]
@@ -134,6 +137,10 @@ spec fn Office.are_the_rivals(self, rivals: [Size], at: Int, best: Candidate) ->
     and every other in 0..@claims.size {
       rivals.has(other) == (other != at and not @falls_short(other, best.item, best))
     }
+}
+
+spec fn has_a_thing(facts: Facts) -> Bool {
+  any term in facts.terms { term.kind == :thing }
 }
 
 spec fn names_every_thing(one: Facts, other: Facts) -> Bool {

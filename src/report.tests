@@ -309,3 +309,11 @@ test "a claim that names no thing is held, and such items are listed" {
 
     """
 }
+
+test "one item that names no thing is listed in the same words, even with no claims" {
+  expect report_on([], ["F1,hat,Hall,2027-01-04", "\"F2\nF1\",the,Hall,2027-01-04"]) == """
+    0 claims: 0 matched, 0 held for review, 0 with no match
+    Items that name no thing, and so are never offered: F2\u{fffd}F1
+
+    """
+}
