@@ -9,8 +9,6 @@
 - Should currency signs, plus and minus count? "£20 note" is matched to "€20 note", and "Galaxy S21+" to
   "Galaxy S21". "Level -1" is the same place as "Level 1".
 - Should a lone A or I count? They're fillers, so "Type A charger" is matched to "Type C charger".
-- Should a description that names no thing be refused, or held for review? A claim for "leathers" is
-  told that nothing like it has been found, even when "leathers" are on the shelf.
 - Should an unlikely date be refused? A mistyped year, such as an item found in 0027, silently gives NO
   MATCH, and an item found in 9999 can be a MATCH.
 - Should a near tie's list have a limit? 1,000 claims with no place, against 20,000 black umbrellas,
@@ -26,6 +24,8 @@
 7. I'm never told MATCH when my description and the item's each name a thing that the other doesn't.
 8. Writing a noun as a plural of a form that README.md covers never changes a ranking or a verdict.
 9. A place that nobody knows never earns points.
+10. I'm never told NO MATCH when my description names no thing, and the clerk is told of every item that
+    names none.
 
 ## Other rules that a user would notice
 - Items with the same score keep the order of their file.
@@ -46,5 +46,4 @@
 - A stroke counts as an accent, so "ø" is "o". "Æ" is "ae", and Arabic or Devanagari digits are 0 to 9.
 - A hyphen separates words, so "t-shirt" is two, and can't be listed as a synonym.
 - A synonym of a color or a detail is one too. A filler that's listed as a synonym is no longer ignored.
-- A description that names no thing, such as "small and black", matches nothing.
 - Control characters in a record are printed as U+FFFD.

@@ -75,6 +75,7 @@ The first that applies is given. The margin is 10 points, or `--margin N`.
 
 | Verdict | When |
 |-|-|
+| REVIEW | The claim's description names no thing, as in "leathers" or "small and black". No items are listed. |
 | NO MATCH | No item is ranked. |
 | REVIEW | The second item is within the margin of the best. |
 | REVIEW | The best item is a poor fit: it scores under 65, or under 30 for its description. |
@@ -85,6 +86,11 @@ The first that applies is given. The margin is 10 points, or `--margin N`.
 Words alone can't always tell what an object is. The last reason for a review holds some true matches,
 such as "wallet with cards" and "wallet with cash". And extra things on just one side aren't a reason,
 so "black phone" still matches "black phone charger".
+
+A found item that names no thing is never offered. If there are any, a line after the summary gives
+their ids in file order:
+
+    Items that name no thing, and so are never offered: F1, F3
 
 ## What's proved, and what's tested
 The proofs rely on the claims of Stet's own libraries, such as csv and unicode.
@@ -103,6 +109,8 @@ The proofs rely on the claims of Stet's own libraries, such as csv and unicode.
   thing with the claim is ranked once, with the highest score first and equal scores in file order.
 - Proved: each claim gets the verdict that the table above gives it. So in a match, no other item is
   within the margin, and the two descriptions don't each name a thing that the other doesn't.
+- Proved: a claim that names no thing is held for review, and never gets NO MATCH. The list of items
+  that name no thing has all of those and no others, each once and in file order.
 - Proved: a near tie counts just the items within the margin of the best. A contested item's rivals
   are just the other claims that score it higher or within the margin, each once.
 - Proved: no item is matched to two claims in one run.
@@ -116,7 +124,7 @@ The proofs rely on the claims of Stet's own libraries, such as csv and unicode.
   margin of the best. Only a match is called MATCH, and it names the best item.
 - Only tested: that the report passes the records and the margin on unchanged, that it prints every
   claim, and that an item's line shows that item and its score. So are the rest of the wording, the
-  reasons and the summary.
+  reasons, the summary, and the printing of the items that name no thing.
 
 **Synonyms** (src/synonyms.stet, src/swapping.stet)
 - Proved: the words on a line of the list get one meaning, and joining the lines never gives one

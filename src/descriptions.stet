@@ -61,6 +61,8 @@ pub fn Kinds.terms(self, meanings: [Text]) -> List<Term> {
     .filter(term => term.kind != :filler)
 }
 
+pub fn names_a_thing(terms: [Term]) -> Bool { terms.any(term => term.kind == :thing) }
+
 // A black wallet and a black umbrella share a word, but not a thing.
 pub fn share_a_thing(lost: [Term], found: [Term]) -> Bool {
   lost.any(term => term.kind == :thing and found.has(term))

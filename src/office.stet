@@ -46,6 +46,7 @@ spec fn are_facts_of(facts: [Facts], records: [Record], synonyms: Synonyms) -> B
 }
 
 pub type Verdict =
+  | no_thing  // is named by the claim's description
   | no_match
   | matched                // to the first candidate
   | near_tie(count: Size)  // between this many of the first candidates
@@ -60,7 +61,8 @@ pub fn Office.decide(self, at: Size) -> Outcome {
   require at < @claims.size
 
   claim result.candidates == ranking.rank(@claims[at], @items, @nearby)
-  claim (result.verdict is :no_match) == result.candidates.is_empty()
+  claim (result.verdict is :no_thing | :no_match) == result.candidates.is_empty()
+  claim (result.verdict is :no_thing) == not has_a_thing(@claims[at])
 
   // Nobody is sent away for a description that no item could have fitted.
   claim if result.verdict is :no_match { has_a_thing(@claims[at]) }
@@ -119,6 +121,22 @@ pub fn Office.decide(self, at: Size) -> Outcome {
 
   verdict = @verdict(at, candidates)
   Outcome { candidates, verdict }
+}
+
+// Returns the positions of the items that no claim could ever be offered.
+pub fn Office.items_naming_no_thing(self) -> List<Size> {
+  claim every item in result { item < @items.size }
+  claim every item, found in @items { result.has(item) == not has_a_thing(found) }
+
+  // They're in the order of their file, each once.
+  claim every later in 1..result.size { result[later - 1] < result[later] }
+
+  var vague = List<Size>()
+  for item, found in @items {
+    if not descriptions.names_a_thing(found.terms) { vague.push(item) }
+  }
+
+  vague
 }
 
 // Is true if this claim and this item fit each other clearly worse than `best` does, or not at all.
@@ -206,6 +224,8 @@ proof fn close_ones_come_first(office: Office, ranked: [Candidate], best: Score)
 }
 
 fn Office.verdict(self, at: Size, candidates: [Candidate]) -> Verdict {
+  if not descriptions.names_a_thing(@claims[at].terms) { return :no_thing }
+
   best = candidates.first() else return :no_match
   if candidates.get(1) is some(next) and @comes_close(next.score, best.score) {
     return :near_tie(candidates.count(each => @comes_close(each.score, best.score)))

@@ -24,7 +24,7 @@ pub fn write<E>(inputs: Inputs, margin: Margin, top: Top, add: fn([u8]) fails E)
     outcome = office.decide(at)
     match outcome.verdict {
       :matched => matched += 1
-      :near_tie(_) | :poor_fit | :contested(_) | :different_thing => held += 1
+      :no_thing | :near_tie(_) | :poor_fit | :contested(_) | :different_thing => held += 1
       :no_match => unmatched += 1
     }
 
@@ -35,6 +35,12 @@ pub fn write<E>(inputs: Inputs, margin: Margin, top: Top, add: fn([u8]) fails E)
 
   add("{office.claims.size.with_noun("claim", "claims")}: {matched.with_commas()} matched, ")
   add("{held.with_commas()} held for review, {unmatched.with_commas()} with no match\n")
+
+  vague = office.items_naming_no_thing()
+  if not vague.is_empty() {
+    ids = vague.map(item => inputs.items[item].id).join(", ")
+    add("Items that name no thing, and so are never offered: {printf.replace_control_chars(ids)}\n")
+  }
 }
 
 fn Report.claim_lines(self, at: Size, outcome: Outcome) -> List<Text> {
@@ -97,6 +103,7 @@ fn Report.verdict_text(self, outcome: Outcome) -> Text {
   }
 
   match outcome.verdict {
+    :no_thing => "REVIEW: the description names no thing"
     :no_match => "NO MATCH: nothing like it has been found on or after that day"
     :matched => "MATCH: {@best_id(outcome)}"
     :near_tie(count) => {
