@@ -317,3 +317,43 @@ test "one item that names no thing is listed in the same words, even with no cla
 
     """
 }
+
+test "pounds aren't matched to euros" {
+  claims = ["C1,£20 note,Hall,2027-01-04"]
+
+  items = ["F1,€20 note,Hall,2027-01-04"]
+
+  expect report_on(claims, items) == """
+    Claim C1: £20 note (lost 2027-01-04 at Hall)
+      REVIEW: the best item, F1, may be a different thing
+      1. F1, score 80: €20 note
+           description 40: both say 20, note; only the claim says £; only the item says €
+           place 25: found at Hall, the same place
+           date 15: found 2027-01-04, the same day
+
+    1 claim: 0 matched, 1 held for review, 0 with no match
+
+    """
+}
+
+test "a currency sign can be a synonym" {
+  claims = ["C1,wallet with £20,Hall,2027-01-04"]
+
+  items = ["F1,wallet with 20$,Hall,2027-01-04", "F2,wallet with 20 pounds,Hall,2027-01-04"]
+
+  expect report_on(claims, items, listed: "£, pounds") == """
+    Claim C1: wallet with £20 (lost 2027-01-04 at Hall)
+      MATCH: F2
+      1. F2, score 100: wallet with 20 pounds
+           description 60: both say wallet, £ = pounds, 20
+           place 25: found at Hall, the same place
+           date 15: found 2027-01-04, the same day
+      2. F1, score 80: wallet with 20$
+           description 40: both say wallet, 20; only the claim says £; only the item says $
+           place 25: found at Hall, the same place
+           date 15: found 2027-01-04, the same day
+
+    1 claim: 1 matched, 0 held for review, 0 with no match
+
+    """
+}
