@@ -200,6 +200,14 @@ test "the report agrees with a plain model when any two kinds of word are synony
   compare_with_model(entries, entries, Typist.new(lists, :new_year, 0), 10, [entries.size])
 }
 
+test "the report agrees with a plain model when only a currency differs" with scenarios {
+  names = [Word.pound, :dollar, :disc]
+  lists = Lists { synonyms: [[each(names), each(names)]], nearby: [] }
+  lost = Entry { first: each(names), rest: [:hat], place: :hall, day: 0 }
+  found = Entry { first: :hat, rest: [each(names)], place: :hall, day: 0 }
+  compare_with_model([lost], [found], Typist.new(lists, :new_year, 0), 10, [1])
+}
+
 // Generated lists seldom give "unknown" or "N/A" a synonym that's also a place.
 test "the report agrees with a plain model on every pair of places" with scenarios {
   lists = Lists {

@@ -24,7 +24,12 @@ pub table Word | kind: Kind | plural: Str {
   unknown      | :thing     | "unknowns"
   n            | :thing     | "n"
   a            | :filler    | "a"
+  pound        | :thing     | "£"
+  dollar       | :thing     | "$"
 }
+
+// These are always typed as the sign in their last column.
+pub fn Word.is_sign(self) -> Bool { self is :pound | :dollar }
 
 pub type Place =
   | hall

@@ -45,11 +45,14 @@ pub fn Typist.nearby_file(edit self) -> Text {
 
 // Writes a quoted cell, with any synonym in place of each word.
 fn Typist.cell(edit self, words: [Word]) -> Text {
-  var text = ""
+  var text = "", follows_sign = false
   for at, word in words {
-    if at > 0 { text.add(@gap()) }
     group = @lists.group_of(word)
-    text.add(@spelling(group[@rng.below(group.size)]))
+    typed = group[@rng.below(group.size)]
+    needs_gap = not follows_sign and not typed.is_sign()
+    if at > 0 and (needs_gap or @rng.below(2) == 0) { text.add(@gap()) }
+    text.add(@spelling(typed))
+    follows_sign = typed.is_sign()
   }
 
   if @rng.below(2) == 0 { text.add(@gap()) }
@@ -59,6 +62,8 @@ fn Typist.cell(edit self, words: [Word]) -> Text {
 fn Typist.gap(edit self) -> Text { gaps[@rng.below(gaps.size)] }
 
 fn Typist.spelling(edit self, word: Word) -> Text {
+  if word.is_sign() { return word.plural }
+
   form = if @rng.below(2) == 0 { word.name } else { word.plural }
   match @rng.below(8) {
     0 => form.upper_ascii()

@@ -50,6 +50,32 @@ test "no symbol or fraction changes the words on either side of it" {
   }
 }
 
+test "every currency sign is a word of its own, with or without spaces around it" {
+  ranges = unicode.category_ranges("Sc") else panic("it's a category")
+  for range in ranges.chunks(2) {
+    for code in range[0]..=range[1] {
+      sign = Char.of(u32(code)) else panic("no symbol is a surrogate")
+
+      // Unicode has a plainer form of a few, such as $ for ＄.
+      word = unicode.nfkc("{sign}").lower_ascii()
+      expect spellings("{sign}") == word
+      expect spellings("US{sign}20") == "us {word} 20"
+      expect spellings("20 {sign} note") == "20 {word} note"
+      expect spellings("café({sign}{sign}€)") == "cafe {word} {word} €"
+    }
+  }
+}
+
+test "no other symbol is kept as a word" {
+  ranges = unicode.category_ranges(each("Sm", "Sk", "So")) else panic("they're categories")
+  for range in ranges.chunks(2) {
+    for code in range[0]..=range[1] {
+      sign = Char.of(u32(code)) else panic("no symbol is a surrogate")
+      expect spellings("{sign}") != "{sign}"
+    }
+  }
+}
+
 test "a possessive may have any kind of apostrophe" {
   expect spellings("child{each("'", "’", "ʼ", "＇")}s") == "child's"
 }
