@@ -6,8 +6,8 @@
 - Should names be safe from the plural rules? "Bracelet engraved Louise" is matched to "bracelet
   engraved Louis", and "passport Marie Williams" to "passport Mary William" (rule 7). A match that rests
   on a plural could be held for review, but then so would "keys" and "key".
-- Should currency signs, plus and minus count? "£20 note" is matched to "€20 note", and "Galaxy S21+" to
-  "Galaxy S21". "Level -1" is the same place as "Level 1".
+- Should plus and minus count? "Galaxy S21+" is matched to "Galaxy S21". "Level -1" is the same place as
+  "Level 1".
 - Should a lone A or I count? They're fillers, so "Type A charger" is matched to "Type C charger".
 - Should an unlikely date be refused? A mistyped year, such as an item found in 0027, silently gives NO
   MATCH, and an item found in 9999 can be a MATCH.
@@ -21,7 +21,8 @@
 4. Every item that could be mine is ranked, and the best comes first.
 5. One item is never matched to two people.
 6. A record that can't be read stops the run, and is never silently left out.
-7. I'm never told MATCH when my description and the item's each name a thing that the other doesn't.
+7. I'm never told MATCH when my description and the item's each name a thing that the other doesn't,
+   and that includes a currency.
 8. Writing a noun as a plural of a form that README.md covers never changes a ranking or a verdict.
 9. A place that nobody knows never earns points.
 10. I'm never told NO MATCH when my description names no thing, and the clerk is told of every item that
@@ -43,6 +44,8 @@
 - Synonyms apply to the words of a place's name too. An entry of several words is refused, since
   phrases that overlap ("cell phone", "phone case") could let a swap change a ranking.
 - A trademark sign or a fraction ends a word, so "Thermos™" is "thermos", and "9½" is "9 1/2".
+- A currency sign has no plural or possessive, so "£s" is "£" and "s". "US$" is two words too, and can't
+  be listed as a synonym. A sign's other forms are the same word, so "＄" is "$", and "₨" is "Rs".
 - A stroke counts as an accent, so "ø" is "o". "Æ" is "ae", and Arabic or Devanagari digits are 0 to 9.
 - A hyphen separates words, so "t-shirt" is two, and can't be listed as a synonym.
 - A synonym of a color or a detail is one too. A filler that's listed as a synonym is no longer ignored.

@@ -33,8 +33,11 @@ They're all UTF-8, and example/ has one of each. The last two are optional.
 
 Dates are YYYY-MM-DD, a place may be blank, and other columns are ignored. In the two lists, a line
 that begins with `#` and a space is a comment. Case and accents make no difference. Punctuation and
-symbols separate words, as a space does, and are otherwise ignored. So "I.D." isn't "ID", and "£20" is
-the same as "€20". An apostrophe, ' or ’, doesn't separate words.
+most symbols separate words, as a space does, and are otherwise ignored. So "I.D." isn't "ID". An
+apostrophe, ' or ’, doesn't separate words.
+
+Each currency sign, such as £, $ or €, is a word of its own, with or without spaces around it. It counts
+as a thing, so "£20 note" isn't matched to "€20 note". It can be listed as a synonym, as in `£, pounds`.
 
 A place that's only "unknown" or "N/A" is treated and printed as a blank one is, even if the nearby list
 names it. It's never the same as another place, or near one. The two names are compared as any place
@@ -131,10 +134,10 @@ The proofs rely on the claims of Stet's own libraries, such as csv and unicode.
   meaning to words that no chain of lines links.
 - Proved: swapping words of one meaning changes no ranking, score or verdict. That holds for the
   descriptions and places as they're typed, wherever the swapped words stand between spaces or ASCII
-  punctuation other than an apostrophe. It also holds for the list of nearby places, once that's been
-  split into words.
-- Only tested: splitting the two lists into entries, that case and accents are dropped, and that other
-  punctuation, such as a long dash, ends a word.
+  punctuation other than an apostrophe or $. It also holds for the list of nearby places, once that's
+  been split into words.
+- Only tested: splitting the two lists into entries, that case and accents are dropped, that other
+  punctuation, such as a long dash, ends a word, and that a currency sign is a word of its own.
 
 **Plurals** (src/plurals.stet)
 - Proved: each plural in the table above is the same word as its singular, for a singular with no

@@ -7,14 +7,15 @@ import unicode
 // `spelling` is for showing, and `stem` is for comparing: "keys" and "key" have the same stem.
 pub data Word { spelling: Text, stem: Text }
 
-// Returns the words of `text` in order, without their case, accents or punctuation.
+// Returns the words of `text` in order, without their case, accents or punctuation. A currency sign
+// is a word of its own.
 pub fn split(text: Str) -> List<Word> { pieces(text).flat_map(piece => words_in(piece)) }
 
-// Every ASCII character but a letter, a digit or an apostrophe.
-const separators = ascii_set_where(c => c is not 'a'..='z' | 'A'..='Z' | '0'..='9' | '\'')
+// Every ASCII character but a letter, a digit, an apostrophe or a dollar sign.
+const separators = ascii_set_where(c => c is not 'a'..='z' | 'A'..='Z' | '0'..='9' | '\'' | '$')
 
 // Each piece is read by itself, so replacing one can't change the words around it. Most have one
-// word or none, but other punctuation, such as a dash, can leave several in a piece.
+// word or none, but a currency sign or other punctuation, such as a dash, can leave several.
 pub fn pieces(text: Str) -> List<Str> { text.split_in(separators) }
 
 pub fn words_in(piece: Str) -> List<Word> {
@@ -35,7 +36,7 @@ pub fn words_in(piece: Str) -> List<Word> {
 
 // Drops case, accents and invisible characters, and makes curly apostrophes straight.
 fn simplify(text: Str) -> Text {
-  if text.is_ascii() { return text.lower_ascii() }
+  if text.is_ascii() and not text.has('$') { return text.lower_ascii() }
 
   decomposed = unicode.nfkd(unicode.fold_full(unicode.nfkd(with_signs_apart(text))))
   var plain = ""
@@ -48,8 +49,8 @@ fn simplify(text: Str) -> Text {
   unicode.nfc(plain)
 }
 
-// Some signs are about to be spelled out, and mustn't join a word: "9½" isn't "91/2". A trademark
-// sign says nothing about an object, so it's dropped.
+// A sign that's kept, or is about to be spelled out, mustn't join a word: "£20" is two, and "9½"
+// isn't "91/2". A trademark sign says nothing about an object, so it's dropped.
 fn with_signs_apart(text: Str) -> Text {
   var apart = ""
   for c in text.chars {
@@ -77,7 +78,8 @@ fn is_sign(c: Char) -> Bool {
 fn is_in_word(c: Char) -> Bool {
   // Many scripts write their vowels as marks.
   is_mark = unicode.category(c).label.starts_with("M")
-  unicode.is_letter(c) or unicode.is_digit(c) or is_mark or c == '\''
+  is_currency = unicode.category(c) == :currency_symbol
+  unicode.is_letter(c) or unicode.is_digit(c) or is_mark or is_currency or c == '\''
 }
 
 // These aren't the plurals of their first two letters.

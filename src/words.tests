@@ -56,8 +56,8 @@ test "every currency sign is a word of its own, with or without spaces around it
     for code in range[0]..=range[1] {
       sign = Char.of(u32(code)) else panic("no symbol is a surrogate")
 
-      // Unicode has a plainer form of a few, such as $ for ＄.
-      word = unicode.nfkc("{sign}").lower_ascii()
+      // Unicode has a plainer form of a few, such as $ for ＄, and spells two out in letters.
+      word = text_search.fold(unicode.nfkc("{sign}"))
       expect spellings("{sign}") == word
       expect spellings("US{sign}20") == "us {word} 20"
       expect spellings("20 {sign} note") == "20 {word} note"
