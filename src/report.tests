@@ -357,3 +357,48 @@ test "a currency sign can be a synonym" {
 
     """
 }
+
+test "a model number has no plural, unless the clerk lists it" {
+  claims = [
+    "C1,Galaxy A10s,Hall,2027-01-04",
+    "C2,PS5s,Hall,2027-01-04",
+    "C3,MP3s,Hall,2027-01-04",
+    "C4,PS4's controllers,Hall,2027-01-04",
+  ]
+
+  items = [
+    "F1,Galaxy A10,Hall,2027-01-04",
+    "F2,PS5,Hall,2027-01-04",
+    "F3,MP3,Hall,2027-01-04",
+    "F4,PS4 controller,Hall,2027-01-04",
+  ]
+
+  expect report_on(claims, items, listed: "MP3, MP3s") == """
+    Claim C1: Galaxy A10s (lost 2027-01-04 at Hall)
+      REVIEW: the best item, F1, may be a different thing
+      1. F1, score 70: Galaxy A10
+           description 30: both say galaxy; only the claim says a10s; only the item says a10
+           place 25: found at Hall, the same place
+           date 15: found 2027-01-04, the same day
+
+    Claim C2: PS5s (lost 2027-01-04 at Hall)
+      NO MATCH: nothing like it has been found on or after that day
+
+    Claim C3: MP3s (lost 2027-01-04 at Hall)
+      MATCH: F3
+      1. F3, score 100: MP3
+           description 60: both say mp3s = mp3
+           place 25: found at Hall, the same place
+           date 15: found 2027-01-04, the same day
+
+    Claim C4: PS4's controllers (lost 2027-01-04 at Hall)
+      MATCH: F4
+      1. F4, score 100: PS4 controller
+           description 60: both say ps4's = ps4, controllers = controller
+           place 25: found at Hall, the same place
+           date 15: found 2027-01-04, the same day
+
+    4 claims: 2 matched, 1 held for review, 1 with no match
+
+    """
+}
