@@ -200,8 +200,8 @@ test "the report agrees with a plain model when any two kinds of word are synony
   compare_with_model(entries, entries, Typist.new(lists, :new_year, 0), 10, [entries.size])
 }
 
-test "the report agrees with a plain model when only a currency differs" with scenarios {
-  names = [Word.pound, :dollar, :disc]
+test "the report agrees with a plain model on currencies and model numbers" with scenarios {
+  names = each([Word.pound, :dollar, :disc], [Word.a10, :a10s, :disc])
   lists = Lists { synonyms: [[each(names), each(names)]], nearby: [] }
   lost = Entry { first: each(names), rest: [:hat], place: :hall, day: 0 }
   found = Entry { first: :hat, rest: [each(names)], place: :hall, day: 0 }

@@ -24,6 +24,8 @@ pub table Word | kind: Kind | plural: Str {
   unknown      | :thing     | "unknowns"
   n            | :thing     | "n"
   a            | :filler    | "a"
+  a10          | :thing     | "a10"
+  a10s         | :thing     | "a10s"
   pound        | :thing     | "£"
   dollar       | :thing     | "$"
 }

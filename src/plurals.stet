@@ -25,6 +25,13 @@ pub proof fn other_words_stay_apart(one: Str, other: Str) {
   leads_to_its_stem(noun_in(other))
 }
 
+// A word with a digit, such as a model number, is the same as no other word but its possessive.
+pub proof fn model_numbers_stay_apart(model: Str, other: Str) {
+  require noun_in(model).any(byte => byte.is_digit())
+
+  claim (stem_of(model) == stem_of(other)) == (noun_in(model) == noun_in(other))
+}
+
 // README.md's table, a row at a time.
 spec fn is_plural_of(plural: [u8], singular: [u8]) -> Bool {
   size = singular.size

@@ -123,6 +123,18 @@ test "every plural that README.md covers has its noun's stem" (first: Part, rest
   for plural in plurals_of(noun) { expect stem_of(plural) == stem_of(noun) }
 }
 
+// The last digit is Tamil, which isn't turned into 0 to 9.
+test "no ending is dropped from a word with a digit" (before: List<Part>, after: List<Part>) {
+  start = before.map(part => Text(part.name)).join("")
+  end = after.map(part => Text(part.name)).join("")
+  for digit in ["0", "9", "௧"] {
+    for ending in ["", "s", "es", "ies", "se"] {
+      word = "{start}{digit}{end}{ending}"
+      expect split("{word} {word}'s").map(each => each.stem) == [word, word]
+    }
+  }
+}
+
 // Returns each word of two letters and then `ending` whose stem is changed by adding `suffix`.
 fn short_exceptions(ending: Str, suffix: Str) -> Text {
   letters = "abcdefghijklmnopqrstuvwxyz".char_list()
