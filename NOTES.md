@@ -1,8 +1,6 @@
 # Notes
 
 ## Open questions
-- Should a model number that ends in s stay apart from the one without it? "Galaxy A10s" is matched to
-  "Galaxy A10" (rule 7). Keeping them apart would also part "PS5s" from "PS5".
 - Should names be safe from the plural rules? "Bracelet engraved Louise" is matched to "bracelet
   engraved Louis", and "passport Marie Williams" to "passport Mary William" (rule 7). A match that rests
   on a plural could be held for review, but then so would "keys" and "key".
@@ -22,7 +20,7 @@
 5. One item is never matched to two people.
 6. A record that can't be read stops the run, and is never silently left out.
 7. I'm never told MATCH when my description and the item's each name a thing that the other doesn't,
-   and that includes a currency.
+   and that includes a currency or a model number.
 8. Writing a noun as a plural of a form that README.md covers never changes a ranking or a verdict.
 9. A place that nobody knows never earns points.
 10. I'm never told NO MATCH when my description names no thing, and the clerk is told of every item that

@@ -59,8 +59,11 @@ The last two rows leave out a few words that only look like such plurals, which 
 So "glasses" stays apart from "glass", "cases" from "CAS", and "gas" from "GA". Spelling can't settle
 every word, and one that isn't listed may be taken for a shorter one, as "GPS" is for "GP" and "dense"
 for "den". All other plurals and spellings must be listed as synonyms, as in `scarf, scarves`,
-`tomato, tomatoes` and `quiz, quizzes`. The first four rows count a word's bytes, so a digit counts as
-a letter, and "A10s" is taken for "A10".
+`tomato, tomatoes` and `quiz, quizzes`. The first four rows count a word's bytes, so a letter outside
+A to Z may count as several.
+
+No row applies to a word that has a digit in it. So "A10s" isn't "A10", and "PS5s" isn't "PS5" unless
+they're listed as synonyms. A possessive is still its noun, so "PS4's" is "PS4".
 
 ## Scores
 An item is ranked for a claim if it was found on or after the day of the loss, and the descriptions
@@ -140,8 +143,10 @@ The proofs rely on the claims of Stet's own libraries, such as csv and unicode.
   punctuation, such as a long dash, ends a word, and that a currency sign is a word of its own.
 
 **Plurals** (src/plurals.stet)
-- Proved: each plural in the table above is the same word as its singular, for a singular with no
-  apostrophe and apart from the listed look-alikes.
+- Proved: each plural in the table above is the same word as its singular, for words with no
+  apostrophe or digit, and apart from the listed look-alikes.
+- Proved: leaving aside possessives and apostrophes, a word with one of the digits 0 to 9 is the same
+  word as no other spelling. For digits that aren't turned into those, such as Tamil's, that's only tested.
 - Proved: leaving aside possessives and apostrophes, two spellings are the same word only if a chain of
   the table's rows links them, as "hoodies" links "hoodie" and "hoody".
 - Only tested: which look-alikes are listed, and that about 250 common belongings are all different

@@ -5,6 +5,7 @@ part of words
 // A plural of a form that's covered has the stem of its singular.
 pub proof fn plurals_share_a_stem(plural: Str, singular: Str) {
   require is_plural_of(plural, singular) and not singular.has('\'')
+  require not has_digit(singular) and not has_digit(plural)
 
   claim stem_of(plural) == stem_of(singular)
 
@@ -30,9 +31,12 @@ pub proof fn model_numbers_stay_apart(model: Str, other: Str) {
   require noun_in(model).any(byte => byte.is_digit())
 
   claim (stem_of(model) == stem_of(other)) == (noun_in(model) == noun_in(other))
+
+  // A word with no digit can't come to this stem by losing its ending.
+  stems_gain_no_digit(noun_in(other))
 }
 
-// README.md's table, a row at a time.
+// README.md's table, a row at a time. It's for words with no digit.
 spec fn is_plural_of(plural: [u8], singular: [u8]) -> Bool {
   size = singular.size
   (size >= 3 and not singular.ends_with("s") and plural == singular + "s")
@@ -120,4 +124,13 @@ proof fn leads_to_its_stem(noun: [u8]) {
 
   word = drop_s(noun)
   if drop_se(word) != word { leads_to_its_stem(word[..word.size - 1]) }
+}
+
+proof fn stems_gain_no_digit(noun: [u8]) {
+  decreases noun.size
+
+  claim if plain_stem(noun).any(byte => byte.is_digit()) { noun.any(byte => byte.is_digit()) }
+
+  word = drop_s(noun)
+  if drop_se(word) != word { stems_gain_no_digit(word[..word.size - 1]) }
 }

@@ -94,9 +94,12 @@ const stems_in_se = "base bose browse case chaise cleanse copse corpse dose ease
 // Gives a regular English plural or possessive the same stem as its noun. A stem needn't be a word,
 // so "hoodie" and "hoodies" both become "hoody", and "lens" and "lenses" both become "len".
 pub fn stem_of(spelling: Str) -> Text {
-  claim result == plain_stem(noun_in(spelling))
+  claim result
+    == if has_digit(noun_in(spelling)) { noun_in(spelling) } else { plain_stem(noun_in(spelling)) }
 
   noun = spelling.trim_suffix("'s").replace("'", "")
+  if has_digit(noun) { return noun }
+
   var stem = without_plural_s(noun)
 
   // Spelling can't tell "lenses" from "purses", so "purse" loses its ending as "lens" does.
@@ -114,7 +117,15 @@ pub fn stem_of(spelling: Str) -> Text {
   stem
 }
 
-// "IDs" is a plural, but "dress" and an iPhone's "XS" or "11s" aren't.
+// Such a word has no plural, since an "A10s" is a different phone from an "A10".
+fn has_digit(word: Str) -> Bool {
+  claim if word.bytes.any(byte => byte.is_digit()) { result }
+  claim if result { word.bytes.any(byte => byte.is_digit() or byte > 127) }
+
+  word.chars.any(c => unicode.is_digit(c))
+}
+
+// "IDs" is a plural, but "dress" and an iPhone's "XS" aren't.
 fn without_plural_s(word: Str) -> Str {
   claim result == drop_s(word)
 

@@ -98,6 +98,7 @@ test "a plural or a possessive has its noun's stem" {
     ("mousse", "mousses"),
     ("wineglass", "wineglasses"),
     ("os", "oses"),
+    ("μphone", "μphones"),
     ("bus", "bus's"),
     ("kings", "king's"),
   )
