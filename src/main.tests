@@ -64,6 +64,29 @@ test "a mistake in any file gives its name and line, and no report" with scenari
   })
 }
 
+test "a mistyped year in either file is a mistake" with scenarios {
+  found = """
+    id,description,place,found_on
+    F1,hat,Hall,2000-01-01
+    F2,scarf,Hall,2099-12-31
+    F3,black wallet,Hall,1999-12-31
+    """
+  claims = """
+    id,description,place,lost_on
+    C1,hat,Hall,2027-01-04
+    C2,black wallet,Hall,2100-01-01
+    """
+  (file, text, line, date) =
+    each(("found", found, 4, "1999-12-31"), ("claims", claims, 3, "2100-01-01"))
+
+  message = "expected a date from 2000-01-01 to 2099-12-31, not \"{date}\""
+  with_tool(() => {
+    write_file(file, text)
+    expect run_command(records_only)
+      == CommandResult { exit_code: 1, stderr: "lostmatch: {file}: line {line}: {message}\n" }
+  })
+}
+
 test "a missing file or a wrong option exits with 2" with scenarios {
   with_tool(() => {
     expect run_command("{records_only} --nearby x")
