@@ -41,6 +41,11 @@ pub fn read(text: Str, source: Source) -> List<Record> {
     every record in result { record.has_its_own_words() }
   }
 
+  // A year such as 0027 would hide an item from its owner, and 9999 would offer it to anyone.
+  claim if succeeds {
+    every record in result { 2000 <= record.date.year <= 2099 }
+  }
+
   // An id names just one record.
   claim if succeeds { result.all_distinct(record => record.id) }
 

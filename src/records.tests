@@ -32,6 +32,20 @@ test "a bad row is refused, with its line" {
   } and said == message
 }
 
+test "a date is accepted just when its year begins with 20" {
+  source = each(Source.all)
+  day = each("01-01", "12-31")
+  for year in 0..=9999 {
+    date = "{year.zero_pad(4)}-{day}"
+    text = "id,description,place,{source.date_column}\n1,hat,Hall,{date}\n"
+    if date.starts_with("20") {
+      expect read(text, source).map(record => "{record.date}") == [date]
+    } else {
+      expect read(text, source) fails Problem { line: 2, .. }
+    }
+  }
+}
+
 test "a row that isn't CSV, or doesn't fit the header, is refused" {
   row = each("F1,bag, blue,Hall,2027-01-04", "F1,bag,2027-01-04", "F1,\"bag,Hall,2027-01-04")
   expect read("{header}{row}\n", :items) fails Problem { line: 2, .. }
@@ -92,6 +106,11 @@ test "ditto marks can't join two rows into one" {
     line: 3,
     message: "a quote joins this row to the next, so one of them would be lost",
   }
+}
+
+test "a mistyped year can't hide in rows that ditto marks join" {
+  rows = "F1,hat,\",0027-01-04\nF2,umbrella,\",2027-01-04\n"
+  expect read(header + rows, :items) fails Problem { line: 2, .. }
 }
 
 // A file's lines as cells, with the header first. `turn` moves the columns around.
