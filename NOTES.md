@@ -7,8 +7,6 @@
 - Should plus and minus count? "Galaxy S21+" is matched to "Galaxy S21". "Level -1" is the same place as
   "Level 1".
 - Should a lone A or I count? They're fillers, so "Type A charger" is matched to "Type C charger".
-- Should an unlikely date be refused? A mistyped year, such as an item found in 0027, silently gives NO
-  MATCH, and an item found in 9999 can be a MATCH.
 - Should a near tie's list have a limit? 1,000 claims with no place, against 20,000 black umbrellas,
   print 2 GB.
 
@@ -36,7 +34,6 @@
   of another, with a date in its column, since two stray quotes or ditto marks make such a cell.
 - Lines end in LF or CR LF. A file whose lines end in CR alone is refused.
 - An option that's given twice is refused, so that no file is silently left out.
-- Dates aren't compared with today's, so one in the future is accepted.
 - Nothing is remembered between runs. The clerk removes returned items and settled claims.
 - A word's repeats and the order of words don't count in a description, but they do in a place's name.
 - Synonyms apply to the words of a place's name too. An entry of several words is refused, since

@@ -31,10 +31,12 @@ They're all UTF-8, and example/ has one of each. The last two are optional.
 | `--synonyms` | On each line, single words that mean the same, with commas between. Lines that share a word are joined. |
 | `--nearby` | On each line, places that are all near one another, with commas between. Lines aren't joined. |
 
-Dates are YYYY-MM-DD, a place may be blank, and other columns are ignored. In the two lists, a line
-that begins with `#` and a space is a comment. Case and accents make no difference. Punctuation and
-most symbols separate words, as a space does, and are otherwise ignored. So "I.D." isn't "ID". An
-apostrophe, ' or ’, doesn't separate words.
+Dates are YYYY-MM-DD, and one before 2000-01-01 or after 2099-12-31 is a mistake. They aren't compared
+with today's, so one in the future is accepted. A place may be blank, and other columns are ignored. In
+the two lists, a line that begins with `#` and a space is a comment.
+
+Case and accents make no difference. Punctuation and most symbols separate words, as a space does, and
+are otherwise ignored. So "I.D." isn't "ID". An apostrophe, ' or ’, doesn't separate words.
 
 Each currency sign, such as £, $ or €, is a word of its own, with or without spaces around it. It counts
 as a thing, so "£20 note" isn't matched to "€20 note". It can be listed as a synonym, as in `£, pounds`.
@@ -103,8 +105,9 @@ The proofs rely on the claims of Stet's own libraries, such as csv and unicode.
 
 **Reading the records** (src/records.stet, src/main.stet)
 - Proved: if a file is accepted, each row that isn't blank has become one record, in order, with that
-  row's id, description, place and date. No two have the same id. The report is given all of those
-  records, and isn't begun if any of the four files couldn't be read or was refused.
+  row's id, description, place and date. No two have the same id, and every date is in the years 2000
+  to 2099. The report is given all of those records, and isn't begun if any of the four files couldn't
+  be read or was refused.
 - Only tested: that a good file is accepted, which mistake and line a bad one is refused for, that each
   option's file is the one used, and that every word of a description or a place is found.
 - The proof takes a row to be what CSV says it is. That two stray quotes can't join two good rows into

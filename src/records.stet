@@ -58,7 +58,7 @@ fn read_rows(text: Str, source: Source) -> List<Record> {
   }
 
   claim if succeeds {
-    every record in result { record.has_its_own_words() }
+    every record in result { record.has_its_own_words() and is_plausible(record.date) }
   }
 
   claim if succeeds { result.all_distinct(record => record.id) }
@@ -79,6 +79,7 @@ fn read_rows(text: Str, source: Source) -> List<Record> {
     // Each row that's done has its record.
     invariant are_records_of(records, header, done, source)
     invariant every record in records { lines_by_id.has(record.id) and record.has_its_own_words() }
+    invariant every record in records { is_plausible(record.date) }
     invariant records.all_distinct(record => record.id)
 
     spec row = rows_of(text)[1 + done.size]
@@ -165,10 +166,15 @@ fn read_record(row: [Text], columns: Columns, line: Int) -> Record {
   typed_date = unicode.trim(row[columns.date])
   date = time.Date.parse(typed_date)
     else fail Problem { line, message: "expected a date as YYYY-MM-DD, not \"{typed_date}\"" }
+  if not is_plausible(date) {
+    fail Problem { line, message: "expected a date from 2000-01-01 to 2099-12-31, not \"{date}\"" }
+  }
 
   place = unicode.trim(row[columns.place])
   Record { id, description, description_words, place, place_words: words.split(place), date }
 }
+
+fn is_plausible(date: time.Date) -> Bool { 2000 <= date.year <= 2099 }
 
 spec fn is_plain(reader: csv.Reader) -> Bool {
   reader.separator_byte() == ',' and not reader.is_exact()

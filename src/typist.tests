@@ -8,12 +8,13 @@ const gaps: List<Text> = [" ", ", ", "-", "/", " (", "). ", "â€”", "\u{a0}", "â„
 
 pub type Typist { pub readonly lists: Lists, first_day: time.Date, rng: random.Rng }
 
-// The records' days may span a new year or a leap day, or be the last that can be written.
+// The records' days may span a new year or a leap day, or be the first or last that are accepted.
 pub table Season | first_day: Str {
   new_year       | "2026-12-30"
   leap_day       | "2028-02-27"
-  no_leap_day    | "2100-02-27"
-  last_days      | "9999-11-01"
+  no_leap_day    | "2027-02-27"
+  first_days     | "2000-01-01"
+  last_days      | "2099-11-01"
 }
 
 pub fn Typist.new(take lists: Lists, season: Season, seed: u64) -> Typist {
