@@ -1,14 +1,7 @@
 # Notes
 
 ## Open questions
-- Should names be safe from the plural rules? "Bracelet engraved Louise" is matched to "bracelet
-  engraved Louis", and "passport Marie Williams" to "passport Mary William" (rule 7). A match that rests
-  on a plural could be held for review, but then so would "keys" and "key".
-- Should plus and minus count? "Galaxy S21+" is matched to "Galaxy S21". "Level -1" is the same place as
-  "Level 1".
-- Should a lone A or I count? They're fillers, so "Type A charger" is matched to "Type C charger".
-- Should a near tie's list have a limit? 1,000 claims with no place, against 20,000 black umbrellas,
-  print 2 GB.
+None.
 
 ## Rules that must always hold
 1. I'm never offered an item that was found before the day I lost mine.

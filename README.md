@@ -100,6 +100,15 @@ their ids in file order:
 
     Items that name no thing, and so are never offered: F1, F3
 
+## Limits
+- The plural rules can join two names. "Bracelet engraved Louise" is matched to "bracelet engraved
+  Louis". The reasons show both spellings, as `louise = louis`.
+- Plus, minus and the other symbols, apart from currency signs, only separate words. "Galaxy S21+" is
+  matched to "Galaxy S21", and "Level -1" is the same place as "Level 1".
+- A lone A or I is a filler, so "Type A charger" is matched to "Type C charger".
+- A near tie is printed in full, however long. 1,000 claims for a black umbrella, with no place, against
+  20,000 black umbrellas, print about 2 GB.
+
 ## What's proved, and what's tested
 The proofs rely on the claims of Stet's own libraries, such as csv and unicode.
 
@@ -160,4 +169,3 @@ and `--top` are generated, and the words are typed with synonyms, plurals, accen
 
 Every claim is compared with every item. 1,000 claims against 20,000 items take from half a second to
 3 seconds if the descriptions are a few words long, and about 20 seconds if each claim has 50 words.
-Every item in a near tie is printed, so thousands of items that are alike make a very long report.

@@ -402,3 +402,15 @@ test "a model number has no plural, unless the clerk lists it" {
 
     """
 }
+
+test "the limits that README.md gives are as it says" {
+  (lost, found, reason) = each(
+    ("Bracelet engraved Louise", "bracelet engraved Louis", "bracelet, engraved, louise = louis"),
+    ("Galaxy S21+", "Galaxy S21", "galaxy, s21"),
+    ("Type A charger", "Type C charger", "type, charger; only the item says c"),
+  )
+
+  printed = report_on_pair(lost, found)
+  expect printed.contains("  MATCH: F1\n") and printed.contains(": both say {reason}\n")
+  expect report_on_places("Level -1", "Level 1").contains("Level 1, the same place\n")
+}
