@@ -107,7 +107,7 @@ their ids in file order:
   matched to "Galaxy S21", and "Level -1" is the same place as "Level 1".
 - A lone A or I is a filler, so "Type A charger" is matched to "Type C charger".
 - A near tie is printed in full, however long. 1,000 claims for a black umbrella, with no place, against
-  20,000 black umbrellas, print about 2 GB.
+  20,000 black umbrellas, can print 2 GB or more.
 
 ## What's proved, and what's tested
 The proofs rely on the claims of Stet's own libraries, such as csv and unicode.
@@ -158,7 +158,7 @@ The proofs rely on the claims of Stet's own libraries, such as csv and unicode.
 - Proved: each plural in the table above is the same word as its singular, for words with no
   apostrophe or digit, and apart from the listed look-alikes.
 - Proved: leaving aside possessives and apostrophes, a word with one of the digits 0 to 9 is the same
-  word as no other spelling. For digits that aren't turned into those, such as Tamil's, that's only tested.
+  word as no other spelling. Telling other scripts' digits from their letters is only tested.
 - Proved: leaving aside possessives and apostrophes, two spellings are the same word only if a chain of
   the table's rows links them, as "hoodies" links "hoodie" and "hoody".
 - Only tested: which look-alikes are listed, and that about 250 common belongings are all different

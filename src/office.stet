@@ -46,7 +46,7 @@ spec fn are_facts_of(facts: [Facts], records: [Record], synonyms: Synonyms) -> B
 }
 
 pub type Verdict =
-  | no_thing  // is named by the claim's description
+  | no_thing  // the claim's description names no thing
   | no_match
   | matched                // to the first candidate
   | near_tie(count: Size)  // between this many of the first candidates
@@ -175,7 +175,7 @@ pub proof fn no_item_is_matched_twice(office: Office, one: Size, other: Size) {
   }
 }
 
-// That holds on either side, whatever the list of nearby places says.
+// The unknown place may be the claim's or the item's, and the list of nearby places may name it.
 pub proof fn unknown_places_earn_nothing(
   claims: [Record],
   items: [Record],
