@@ -5,17 +5,21 @@ None.
 
 ## Rules that must always hold
 1. I'm never offered an item that was found before the day I lost mine.
-2. When the top items for a claim score nearly the same, a person reviews it.
+2. When the top items that are left for a claim score nearly the same, a person reviews it, whatever
+   has been decided.
 3. Swapping a word for its synonym never changes a ranking.
-4. Every item that could be mine is ranked, and the best comes first.
-5. One item is never matched to two people.
-6. A record that can't be read stops the run, and is never silently left out.
+4. Every item that could be mine is ranked, unless it has gone or I've rejected it, and the best comes
+   first.
+5. One item is never matched to two people, whatever has been decided.
+6. A record or a decision that can't be read stops the run, and is never silently left out.
 7. I'm never told MATCH when my description and the item's each name a thing that the other doesn't,
    and that includes a currency or a model number.
 8. Writing a noun as a plural of a form that README.md covers never changes a ranking or a verdict.
 9. A place that nobody knows never earns points.
 10. I'm never told NO MATCH when my description names no thing, and the clerk is told of every item that
-    names none.
+    names none and hasn't gone.
+11. An item that has gone, or that I've rejected, is never ranked for me or matched to me.
+12. My rejecting an item never changes anyone else's ranking.
 
 ## Other rules that a user would notice
 - Items with the same score keep the order of their file.
@@ -25,9 +29,12 @@ None.
   of a list with only one entry. Rows whose cells are all blank are skipped.
 - A quoted cell may have several lines. It's a mistake if they read as the end of one row and the start
   of another, with a date in its column, since two stray quotes or ditto marks make such a cell.
+  In the decisions file, a decision in its column takes the date's part.
 - Lines end in LF or CR LF. A file whose lines end in CR alone is refused.
 - An option that's given twice is refused, so that no file is silently left out.
-- Nothing is remembered between runs. The clerk removes returned items and settled claims.
+- Nothing is remembered between runs but what the clerk writes in the decisions file. That file needs
+  its header even if it has no rows, and is checked after the other four.
+- A clash between two decisions is reported at the later line, and names the earlier one.
 - A word's repeats and the order of words don't count in a description, but they do in a place's name.
 - Synonyms apply to the words of a place's name too. An entry of several words is refused, since
   phrases that overlap ("cell phone", "phone case") could let a swap change a ranking.
