@@ -4,6 +4,7 @@ import time
 import unicode
 import ./problem { Problem }
 import ./quotes
+import ./sheet { are_cells, filled_rows, find_column, has_cell, next_row, rows_of }
 import ./words { Word }
 
 // A found item or a claim. The texts are as they were typed.
@@ -98,31 +99,11 @@ fn read_rows(text: Str, source: Source) -> List<Record> {
   records
 }
 
-// Moves to the next row that isn't blank, or returns false if there's none.
-fn next_row(edit reader: csv.Reader) -> Bool {
-  proved require is_plain(reader)
-
-  spec rows = filled_rows((old reader).remaining())
-  claim is_plain(reader)
-  claim if succeeds { result == (rows.size > 0) }
-  claim if succeeds and result {
-    are_cells(rows[0], reader.row) and rows[1..] == filled_rows(reader.remaining())
-  }
-
-  while reader.next() {
-    invariant is_plain(reader) and filled_rows(reader.remaining()) == rows
-
-    if not reader.row.all(cell => cell.is_blank()) { return true }
-  }
-
-  false
-}
-
 // How many columns the header has, and the positions of those that are read.
 data Columns { count: Size, id: Size, description: Size, place: Size, date: Size }
 
 fn read_header(headings: [Text], source: Source, line: Int) -> Columns {
-  quotes.check_header(headings, line)
+  quotes.check_header(headings, line, cells => cells.any(is_date))
   Columns {
     count: headings.size,
     id: find_column(headings, "id", line),
@@ -132,26 +113,9 @@ fn read_header(headings: [Text], source: Source, line: Int) -> Columns {
   }
 }
 
-fn find_column(headings: [Text], name: Str, line: Int) -> Size {
-  claim if succeeds {
-    result < headings.size and is_heading(headings[result], name)
-  }
-
-  at = headings.find_where(heading => unicode.name_key(heading) == name)
-    else fail Problem { line, message: "there's no column named {name}" }
-  if headings[at + 1..].any(heading => unicode.name_key(heading) == name) {
-    fail Problem { line, message: "two columns have the same name" }
-  }
-
-  at
-}
-
 fn read_record(row: [Text], columns: Columns, line: Int) -> Record {
-  if row.size != columns.count {
-    fail Problem { line, message: "a row has a different number of cells than the header" }
-  }
-
-  quotes.check_row(row, columns.date, line)
+  sheet.check_width(row, columns.count, line)
+  quotes.check_row(row, columns.date, line, is_date)
 
   id = unicode.trim(row[columns.id])
   if id.is_empty() { fail Problem { line, message: "the id is blank" } }
@@ -173,19 +137,9 @@ fn read_record(row: [Text], columns: Columns, line: Int) -> Record {
   Record { id, description, description_words, place, place_words: words.split(place), date }
 }
 
+fn is_date(text: Str) -> Bool { time.Date.parse(unicode.trim(text)) is not none }
+
 fn is_plausible(date: time.Date) -> Bool { 2000 <= date.year <= 2099 }
-
-spec fn is_plain(reader: csv.Reader) -> Bool {
-  reader.separator_byte() == ',' and not reader.is_exact()
-}
-
-spec fn rows_of(text: Str) -> [List<List<u8>>] { filled_rows(csv.without_bom(text, true)) }
-
-// The bytes of each cell in each row that isn't blank, as the csv library's own specification gives
-// them.
-spec fn filled_rows(text: [u8]) -> [List<List<u8>>] {
-  csv.table_of(text, ',').filter(row => not is_blank(row))
-}
 
 // Is true if each row has its record, in the same order.
 spec fn are_records_of(
@@ -198,34 +152,10 @@ spec fn are_records_of(
     and every at, record in records { is_record_of(record, header, rows[at], source) }
 }
 
-spec fn is_blank(row: [List<u8>]) -> Bool {
-  every cell in row {
-    every c in utf8_chars(cell) { is_blank_char(c) }
-  }
-}
-
 spec fn is_record_of(record: Record, header: [List<u8>], row: [List<u8>], source: Source) -> Bool {
   opaque
   has_cell(header, row, "id", record.id)
     and has_cell(header, row, "description", record.description)
     and has_cell(header, row, "place", record.place)
     and has_cell(header, row, source.date_column, time.date_text(record.date))
-}
-
-// Is true if `value` is the row's cell in this column, without the spaces around it.
-spec fn has_cell(header: [List<u8>], row: [List<u8>], column: Str, value: [u8]) -> Bool {
-  any at in 0..min(header.size, row.size) {
-    is_heading(header[at], column) and is_text(row[at]) and unicode.trim(row[at]) == value
-  }
-}
-
-spec fn is_heading(typed: [u8], column: Str) -> Bool {
-  opaque
-  is_text(typed) and unicode.name_key(typed) == column
-}
-
-spec fn is_text(bytes: [u8]) -> Bool { bytes.size <= Size.max_items() and is_utf8(bytes) }
-
-spec fn are_cells(row: [List<u8>], cells: [Text]) -> Bool {
-  row.size == cells.size and every at, cell in cells { row[at] == cell }
 }
