@@ -1,0 +1,102 @@
+const header = "claim,item,decision\n"
+
+// C1 was lost on the day that F1 was found, which was a day after F2 was.
+fn read_sample(text: Str) -> List<Decision> {
+  claims = "id,description,place,lost_on\nC1,red hat,Hall,2027-01-04\nC2,scarf,Hall,2027-01-02\n"
+  items = "id,description,place,found_on\nF1,red hat,Hall,2027-01-04\nF2,red hat,Hall,2027-01-03\n"
+  read(text, records.read(claims, :claims), records.read(items, :items))
+}
+
+test "each kind of decision is read, in any capitals" {
+  expect read_sample("{header}C1,F2,Rejected\nC2,F1,RETURNED\nC1,,withdrawn\n,F2,disPosed\n")
+    == [:rejected(0, 1), :returned(1, 0), :withdrawn(0), :disposed(1)]
+}
+
+test "a spreadsheet's export is read, whatever its other columns and their order" {
+  text = "\u{feff}Decision,note, ITEM ,claim,note\r\n,,,\r\n"
+    + " rejected ,\"no bobble, she says\", F2\u{a0}, C1 ,\r\ndisposed,,F1, ,\r\n"
+  expect read_sample(text) == [:rejected(0, 1), :disposed(0)]
+}
+
+test "a file may have no decisions, but it needs its header" {
+  expect read_sample(header).is_empty()
+
+  (text, message) = each(
+    ("", "there's no column named claim"),
+    ("claim,decision", "there's no column named item"),
+    ("claim,item", "there's no column named decision"),
+    ("claim,item,decision,Item", "two columns have the same name"),
+  )
+
+  expect read_sample(text) fails Problem { line: 1, message: said } and said == message
+}
+
+test "a bad row is refused, with its line" {
+  (row, message) = each(
+    ("C1,F1,lost", "expected rejected, returned, withdrawn or disposed, not \"lost\""),
+    (",F1,disposed of", "expected rejected, returned, withdrawn or disposed, not \"disposed of\""),
+    ("C1,F1,", "expected rejected, returned, withdrawn or disposed, not \"\""),
+    ("C2,f2,returned", "no item has the id f2"),
+    ("c1,F1,rejected", "no claim has the id c1"),
+    ("F1,C1,rejected", "no claim has the id F1"),
+    ("C3,,withdrawn", "no claim has the id C3"),
+    (",F3,disposed", "no item has the id F3"),
+    (",F1,rejected", "the claim is blank"),
+    ("C1,,rejected", "the item is blank"),
+    (",F1,returned", "the claim is blank"),
+    ("C1, ,returned", "the item is blank"),
+    (",,withdrawn", "the claim is blank"),
+    (",,disposed", "the item is blank"),
+    ("C1,F1,withdrawn", "the item has to be blank when a claim is withdrawn"),
+    ("C1,F1,disposed", "the claim has to be blank when an item is disposed of"),
+    ("C1,withdrawn", "a row has a different number of cells than the header"),
+    ("C1,F1,rejected,", "a row has a different number of cells than the header"),
+  )
+
+  expect read_sample("{header}C1,F1,rejected\n\n{row}\nC9,F9,lost\n") fails Problem {
+    line: 4,
+    message: said,
+  } and said == message
+}
+
+test "a row that isn't CSV is refused" {
+  expect read_sample("{header}C1,\"F1,rejected\n") fails Problem { line: 2, .. }
+}
+
+// A file's lines as cells, with the header first. `turn` moves the columns around.
+fn sample_lines(turn: Int) -> List<List<Text>> {
+  lines = ["claim,item,decision,notes", "C1,F1,rejected,", "C2,,Withdrawn,rang", ",F2,disposed,wet"]
+  lines.map(line => {
+    cells = line.split(',').map(cell => Text(cell))
+    cells[turn..] + cells[..turn]
+  })
+}
+
+fn file_of(lines: [List<Text>], line_end: Str) -> Text {
+  lines.map(cells => cells.join(",") + line_end).join("")
+}
+
+test "wherever two stray quotes fall, a file is refused or every line is a decision" {
+  var lines = sample_lines(each(0..4))
+  first = each(0..16)
+  opened = each("\"", "\"{lines[first / 4][first % 4]}", "\"one, two")
+  line_end = each("\n", "\r\n", "\n\n")
+  lines[first / 4][first % 4] = opened
+  for second in first + 1..16 {
+    for closed in ["\"", "{lines[second / 4][second % 4]}\"", "one, two\""] {
+      var damaged = copy lines
+      damaged[second / 4][second % 4] = closed
+      text = file_of(damaged, line_end)
+      lost = (3 - read_sample(text).size) catch _ { 0 }
+      expect (text, lost) == (text, 0)
+    }
+  }
+}
+
+test "a note or its heading may have several lines, even with commas and decisions" {
+  var lines = sample_lines(each(0..4))
+  column = lines[0].find("notes") else panic("it's in the header")
+  lines[0][column] = each("notes", "\"date\nreturned\"")
+  lines[2][column] = each("\"rang, no reply\nrang, wrote, gave up, sorry\"", "\"was\nrejected\"")
+  expect read_sample(file_of(lines, "\n")) == [:rejected(0, 0), :withdrawn(1), :disposed(1)]
+}
