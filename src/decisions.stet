@@ -13,6 +13,20 @@ pub type Decision =
   | withdrawn(at: Size)
   | disposed(item: Size)
 
+pub fn Decision.closed_claim(self) -> Size? {
+  match self {
+    :returned(at, _) | :withdrawn(at) => at
+    :rejected(_, _) | :disposed(_) => none
+  }
+}
+
+pub fn Decision.gone_item(self) -> Size? {
+  match self {
+    :returned(_, item) | :disposed(item) => item
+    :rejected(_, _) | :withdrawn(_) => none
+  }
+}
+
 // Fails at the first bad row. Skipping one could offer someone an item that has gone.
 pub fn read(text: Str, claims: [Record], items: [Record]) -> List<Decision> {
   read_rows(text, claims, items) catch csv.ParseError(e) { fail Problem.from_csv(e, e.line) }
@@ -27,10 +41,13 @@ fn read_rows(text: Str, claims: [Record], items: [Record]) -> List<Decision> {
   claim_ids = Ids.of(claims, "claim")
   item_ids = Ids.of(items, "item")
   columns = read_header(reader.row, reader.line, claim_ids, item_ids)
-  var decisions = List<Decision>()
+  var decisions = List<Decision>(), earlier = Lines {}
   while next_row(edit reader) {
     row = read_row(reader.row, columns, reader.line)
-    decisions.push(row.decision(claim_ids, item_ids))
+    decision = row.decision(claim_ids, item_ids)
+    earlier.add(decision, row)
+    if decision is :returned(at, item) { row.check_dates(claims[at], items[item]) }
+    decisions.push(decision)
   }
 
   decisions
@@ -87,6 +104,12 @@ fn Row.decision(self, claims: Ids, items: Ids) -> Decision {
   }
 }
 
+fn Row.check_dates(self, lost: Record, found: Record) {
+  if found.date < lost.date {
+    fail @mistake("{found.id} was found on {found.date}, before {lost.id}'s loss on {lost.date}")
+  }
+}
+
 fn Row.mistake(self, take message: Text) -> Problem { Problem { line: @line, message } }
 
 // The positions of one file's records, and what a message calls them.
@@ -103,4 +126,46 @@ fn Ids.has(self, cell: Str) -> Bool { @positions.has(unicode.trim(cell)) }
 fn Ids.find(self, id: Str, line: Int) -> Size {
   if id.is_empty() { fail Problem { line, message: "the {@noun} is blank" } }
   @positions.get(id) else fail Problem { line, message: "no {@noun} has the id {id}" }
+}
+
+// The lines of the decisions so far, by what a later one could clash with.
+type Lines {
+  closed: Map<Size, Int> = Map(),
+  gone: Map<Size, Int> = Map(),
+  rejected: Map<(Size, Size), Int> = Map(),
+  returned: Map<(Size, Size), Int> = Map(),
+}
+
+fn Lines.add(edit self, decision: Decision, row: Row) {
+  if decision.closed_claim() is some(at) {
+    if @closed.get(at) is some(line) {
+      fail row.mistake("the claim {row.claim_id} was already closed on line {line}")
+    }
+
+    @closed[at] = row.line
+  }
+
+  if decision.gone_item() is some(item) {
+    if @gone.get(item) is some(line) {
+      fail row.mistake("the item {row.item_id} had already gone on line {line}")
+    }
+
+    @gone[item] = row.line
+  }
+
+  if decision is :rejected(at, item) {
+    if @returned.get((at, item)) is some(line) {
+      fail row.mistake("{row.item_id} was returned to {row.claim_id} on line {line}")
+    }
+
+    @rejected[(at, item)] = row.line
+  }
+
+  if decision is :returned(at, item) {
+    if @rejected.get((at, item)) is some(line) {
+      fail row.mistake("{row.item_id} was rejected by {row.claim_id} on line {line}")
+    }
+
+    @returned[(at, item)] = row.line
+  }
 }

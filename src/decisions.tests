@@ -63,6 +63,69 @@ test "a row that isn't CSV is refused" {
   expect read_sample("{header}C1,\"F1,rejected\n") fails Problem { line: 2, .. }
 }
 
+test "where two rows clash, the later is blamed" {
+  (first, second, message) = each(
+    ("C1,,withdrawn", "C1,,withdrawn", "the claim C1 was already closed on line 2"),
+    ("C1,,withdrawn", "C1,F1,returned", "the claim C1 was already closed on line 2"),
+    ("C2,F1,returned", "C2,F2,returned", "the claim C2 was already closed on line 2"),
+    ("C1,F1,returned", "C1,F1,returned", "the claim C1 was already closed on line 2"),
+    (",F1,disposed", ",F1,disposed", "the item F1 had already gone on line 2"),
+    ("C1,F1,returned", ",F1,disposed", "the item F1 had already gone on line 2"),
+    ("C1,F1,returned", "C2,F1,returned", "the item F1 had already gone on line 2"),
+    ("C1,F1,rejected", "C1,F1,returned", "F1 was rejected by C1 on line 2"),
+    ("C1,F1,returned", "C1,F1,rejected", "F1 was returned to C1 on line 2"),
+  )
+
+  expect read_sample("{header}{first}\nC1,F2,rejected\n{second}\n") fails Problem {
+    line: 4,
+    message: said,
+  } and said == message
+}
+
+test "an item can't be returned to someone who lost theirs after it was found" {
+  expect read_sample("{header}C2,F1,returned\nC1,F2,returned\n") fails Problem {
+    line: 3,
+    message: "F2 was found on 2027-01-03, before C1's loss on 2027-01-04",
+  }
+}
+
+type Position = Int where 0 <= it <= 1
+data Choice { kind: Kind, at: Position, item: Position }
+
+fn Choice.row(self) -> Text {
+  claim_id = if @kind == :disposed { "" } else { "C{@at + 1}" }
+  item_id = if @kind == :withdrawn { "" } else { "F{@item + 1}" }
+  "{claim_id},{item_id},{@kind.name}\n"
+}
+
+// The ticket's list of mistakes, for rows whose ids are all in their files.
+fn is_allowed(choices: [Choice]) -> Bool {
+  choices.all(one => {
+    closings = choices.count(each => each.kind is :returned | :withdrawn and each.at == one.at)
+    goings = choices.count(each => each.kind is :returned | :disposed and each.item == one.item)
+    is_too_early = one.at == 0 and one.item == 1
+    closings <= 1
+      and goings <= 1
+      and not (one.kind == :returned
+        and (is_too_early or choices.has(Choice { ..one, kind: :rejected })))
+  })
+}
+
+test "any three rows are read, or refused at the first that makes a mistake" {
+  choices =
+    List.filled_by(3, _ => Choice { kind: each(Kind.all), at: each(0, 1), item: each(0, 1) })
+  var text = Text(header)
+  for index, choice in choices {
+    text.add(choice.row())
+    if not is_allowed(choices[..index + 1]) {
+      expect read_sample(text) fails Problem { line, .. } and line == index + 2
+      return
+    }
+
+    expect read_sample(text).size == index + 1
+  }
+}
+
 // A file's lines as cells, with the header first. `turn` moves the columns around.
 fn sample_lines(turn: Int) -> List<List<Text>> {
   lines = ["claim,item,decision,notes", "C1,F1,rejected,", "C2,,Withdrawn,rang", ",F2,disposed,wet"]
