@@ -1,7 +1,9 @@
-// lostmatch --found FILE --claims FILE [--synonyms FILE] [--nearby FILE] [--margin N] [--top N]
+// lostmatch --found FILE --claims FILE [--synonyms FILE] [--nearby FILE] [--decisions FILE]
+//   [--margin N] [--top N]
 import cli
 import io
 import system
+import ./decisions
 import ./office { Margin }
 import ./places
 import ./problem { Problem }
@@ -11,12 +13,13 @@ import ./synonyms
 
 // Ranks found items against lost property claims, and holds close calls for review.
 data Options {
-  found: cli.File,      // CSV with the columns id, description, place and found_on
-  claims: cli.File,     // CSV with the columns id, description, place and lost_on
-  synonyms: cli.File?,  // on each line, words that mean the same, with commas between
-  nearby: cli.File?,    // on each line, places that are near one another, with commas between
-  margin: Margin = 10,  // scores within this many points, out of 100, are a near tie
-  top: Top = 3,         // how many items to list for each claim
+  found: cli.File,       // CSV with the columns id, description, place and found_on
+  claims: cli.File,      // CSV with the columns id, description, place and lost_on
+  synonyms: cli.File?,   // on each line, words that mean the same, with commas between
+  nearby: cli.File?,     // on each line, places that are near one another, with commas between
+  decisions: cli.File?,  // CSV with the columns claim, item and decision
+  margin: Margin = 10,   // scores within this many points, out of 100, are a near tie
+  top: Top = 3,          // how many items to list for each claim
 }
 
 Options is cli.Cli
@@ -48,6 +51,7 @@ fn run(options: Options) {
       and places.read never failed
       and synonyms.read never failed
       and records.read never failed
+      and decisions.read never failed
   }
 
   // The report is on all the records that were read, with the margin that was asked for.
@@ -57,14 +61,26 @@ fn run(options: Options) {
       and any records.read(_, source) returned read { source == :claims and read == inputs.claims }
   }
 
+  // It has the decisions just when a file of them was named, and they're about those same records.
+  claim before report.write(inputs, _, _, _) {
+    if options.decisions is none {
+      inputs.decisions is none
+    } else {
+      any decisions.read(_, lost, found) returned read {
+        inputs.decisions == read and lost == inputs.claims and found == inputs.items
+      }
+    }
+  }
+
   claim if succeeds { report.write returned _ }
 
   known = load(options.synonyms, text => synonyms.read(text))
   nearby = load(options.nearby, text => places.read(text, known))
   items = load(options.found, text => records.read(text, :items))
   claims = load(options.claims, text => records.read(text, :claims))
+  decided = options.decisions.map(file => load(file, text => decisions.read(text, claims, items)))
 
-  inputs = Inputs { claims, items, synonyms: known, nearby }
+  inputs = Inputs { claims, items, synonyms: known, nearby, decisions: decided }
   io.with_stdout(add => report.write(inputs, options.margin, options.top, add)) catch e {
     fail Failure.write_failed("the report is incomplete: {e}")
   }

@@ -11,6 +11,7 @@ const found_file = """
 const claims_file = "id,description,place,lost_on\nC1,backpack,Hall,2027-01-04\n"
 const records_only = "--found found --claims claims"
 const all_files = "{records_only} --synonyms synonyms --nearby nearby"
+const with_decisions = "{all_files} --decisions decisions"
 
 fn with_tool(scene: fn()) {
   scenarios.run(main, autostart: false, () => {
@@ -18,6 +19,7 @@ fn with_tool(scene: fn()) {
     write_file("claims", claims_file)
     write_file("synonyms", "backpack, knapsack\n")
     write_file("nearby", "Hall, Cafe\n")
+    write_file("decisions", "claim,item,decision\n")
     scene()
   })
 }
@@ -55,11 +57,13 @@ test "a mistake in any file gives its name and line, and no report" with scenari
     ("claims", claims_file + ",hat,,2027-01-04", "line 3: the id is blank"),
     ("synonyms", "tee, t-shirt", "line 1: a synonym has to be one word, not \"t shirt\""),
     ("nearby", "\nHall", "line 2: expected two or more entries, with commas between them"),
+    ("decisions", "", "line 1: there's no column named claim"),
+    ("decisions", "claim,item,decision\nC1,f2,returned", "line 2: no item has the id f2"),
   )
 
   with_tool(() => {
     write_file(file, text)
-    expect run_command(all_files)
+    expect run_command(with_decisions)
       == CommandResult { exit_code: 1, stderr: "lostmatch: {file}: {message}\n" }
   })
 }
@@ -89,7 +93,7 @@ test "a mistyped year in either file is a mistake" with scenarios {
 
 test "a missing file or a wrong option exits with 2" with scenarios {
   with_tool(() => {
-    expect run_command("{records_only} --nearby x")
+    expect run_command("{records_only} {each("--nearby", "--decisions")} x")
       == CommandResult { exit_code: 2, stderr: "lostmatch: x: no such file or folder\n" }
     expect run_command("{records_only} --margin 101") == CommandResult {
       exit_code: 2,
@@ -99,9 +103,9 @@ test "a missing file or a wrong option exits with 2" with scenarios {
 }
 
 test "a second file for one option isn't used in place of the first" with scenarios {
-  file = each("found", "claims", "synonyms", "nearby")
+  file = each("found", "claims", "synonyms", "nearby", "decisions")
   with_tool(() => {
-    expect run_command("{all_files} --{file} {file}") == CommandResult {
+    expect run_command("{with_decisions} --{file} {file}") == CommandResult {
       exit_code: 2,
       stderr: "lostmatch: --{file} was given twice (see --help)\n",
     }
@@ -109,10 +113,10 @@ test "a second file for one option isn't used in place of the first" with scenar
 }
 
 test "a file that isn't UTF-8 stops the run" with scenarios {
-  file = each("found", "claims", "synonyms", "nearby")
+  file = each("found", "claims", "synonyms", "nearby", "decisions")
   with_tool(() => {
     write_file(file, [u8('c'), 'a', 'f', 0xe9])
-    expect run_command(all_files)
+    expect run_command(with_decisions)
       == CommandResult { exit_code: 2, stderr: "lostmatch: {file}: it isn't UTF-8 text\n" }
   })
 }

@@ -1,4 +1,6 @@
 // Decides what to do with each claim: match it to an item, or hold it for a person to review.
+import ./decided { Decided }
+import ./decisions { Decision }
 import ./descriptions { Kinds }
 import ./places { Nearby }
 import ./ranking { Candidate, Facts, Score }
@@ -9,25 +11,34 @@ import ./words { Word }
 // Two scores are nearly the same if they differ by no more than this.
 pub type Margin = Int where 0 <= it <= 100
 
-pub data Office { claims: List<Facts>, items: List<Facts>, nearby: Nearby, margin: Margin }
+pub data Office {
+  claims: List<Facts>,
+  items: List<Facts>,
+  nearby: Nearby,
+  decided: Decided,
+  margin: Margin,
+}
 
 pub fn Office.new(
   claims: [Record],
   items: [Record],
   synonyms: Synonyms,
   take nearby: Nearby,
+  decisions: [Decision],
   margin: Margin,
 ) -> Office {
   // Every record keeps its position, its date and its words, and the two files don't change sides.
   claim are_facts_of(result.claims, claims, synonyms)
     and are_facts_of(result.items, items, synonyms)
   claim result.margin == margin and identical(result.nearby, old nearby)
+  claim identical(result.decided, Decided.of(decisions))
 
   kinds = Kinds.new(synonyms)
   Office {
     claims: claims.map(record => Facts.of(record, synonyms, kinds)),
     items: items.map(record => Facts.of(record, synonyms, kinds)),
     nearby,
+    decided: Decided.of(decisions),
     margin,
   }
 }
@@ -48,6 +59,7 @@ spec fn are_facts_of(facts: [Facts], records: [Record], synonyms: Synonyms) -> B
 pub type Verdict =
   | no_thing  // the claim's description names no thing
   | no_match
+  | none_left              // every item that could be the lost one has been rejected or has gone
   | matched                // to the first candidate
   | near_tie(count: Size)  // between this many of the first candidates
   | poor_fit
@@ -56,16 +68,40 @@ pub type Verdict =
 
 pub data Outcome { candidates: List<Candidate>, verdict: Verdict }
 
-// `at` is the claim's position.
-pub fn Office.decide(self, at: Size) -> Outcome {
-  require at < @claims.size
+// Returns the positions of the claims that haven't been closed.
+pub fn Office.open_claims(self) -> List<Size> {
+  claim every at in result { at < @claims.size }
+  claim every at in 0..@claims.size { result.has(at) == not @decided.is_closed(at) }
 
-  claim result.candidates == ranking.rank(@claims[at], @items, @nearby)
-  claim (result.verdict is :no_thing | :no_match) == result.candidates.is_empty()
+  // They're in the order of their file, each once.
+  claim every later in 1..result.size { result[later - 1] < result[later] }
+
+  var open = List<Size>()
+  for at in 0..@claims.size {
+    if not @decided.is_closed(at) { open.push(at) }
+  }
+
+  open
+}
+
+// `at` is the claim's position. A closed claim has no outcome, since it contests nothing and so
+// could be matched to someone else's item.
+pub fn Office.decide(self, at: Size) -> Outcome {
+  require at < @claims.size and not @decided.is_closed(at)
+
+  // Decisions take items out of the ranking, and leave the rest as they were.
+  claim result.candidates
+    == ranking.rank(@claims[at], @items, @nearby).filter(offer => @decided.is_left(at, offer.item))
+  claim (result.verdict is :no_thing | :no_match | :none_left) == result.candidates.is_empty()
   claim (result.verdict is :no_thing) == not has_a_thing(@claims[at])
 
   // Nobody is sent away for a description that no item could have fitted.
-  claim if result.verdict is :no_match { has_a_thing(@claims[at]) }
+  claim if result.verdict is :no_match | :none_left { has_a_thing(@claims[at]) }
+
+  // Decisions are given as the reason just when there would have been something to rank.
+  claim (result.verdict is :none_left)
+    == (result.candidates.is_empty()
+      and any found in @items { ranking.could_be(@claims[at], found) })
 
   // A claim is held as a near tie just when its two best items score nearly the same.
   claim (result.verdict is :near_tie(_))
@@ -99,7 +135,7 @@ pub fn Office.decide(self, at: Size) -> Outcome {
       and result.verdict is not :near_tie(_)
       and every other in 0..@claims.size { other == at or @falls_short(other, best.item, best) })
 
-  // No guess: if an item is matched, then no other in the office comes close to it.
+  // No guess: if an item is matched, then no other that's left comes close to it.
   claim if result.verdict is :matched and result.candidates is [best, ..] {
     every other in 0..@items.size { other == best.item or @falls_short(at, other, best) }
   }
@@ -116,32 +152,45 @@ pub fn Office.decide(self, at: Size) -> Outcome {
       and not names_every_thing(@items[best.item], @claims[at])
   }
 
-  candidates = ranking.rank(@claims[at], @items, @nearby)
+  ranked = ranking.rank(@claims[at], @items, @nearby)
+  candidates = ranked.filter(offer => @decided.is_left(at, offer.item))
   proof if candidates is [best, ..] { close_ones_come_first(self, candidates, best.score) }
 
-  verdict = @verdict(at, candidates)
+  verdict = if candidates.is_empty() and not ranked.is_empty() {
+    Verdict.none_left
+  } else {
+    @verdict(at, candidates)
+  }
+
   Outcome { candidates, verdict }
 }
 
-// Returns the positions of the items that no claim could ever be offered.
+// Returns the positions of the items that are still here, but that no claim could ever be offered.
 pub fn Office.items_naming_no_thing(self) -> List<Size> {
   claim every item in result { item < @items.size }
-  claim every item, found in @items { result.has(item) == not has_a_thing(found) }
+  claim every item, found in @items {
+    result.has(item) == (not has_a_thing(found) and not @decided.is_gone(item))
+  }
 
   // They're in the order of their file, each once.
   claim every later in 1..result.size { result[later - 1] < result[later] }
 
   var vague = List<Size>()
   for item, found in @items {
-    if not descriptions.names_a_thing(found.terms) { vague.push(item) }
+    if not descriptions.names_a_thing(found.terms) and not @decided.is_gone(item) {
+      vague.push(item)
+    }
   }
 
   vague
 }
 
-// Is true if this claim and this item fit each other clearly worse than `best` does, or not at all.
-spec fn Office.falls_short(self, at: Int, item: Int, best: Candidate) -> Bool {
-  if ranking.score(@claims[at], @items[item], @nearby) is some(score) {
+// Is true if this claim and this item fit each other clearly worse than `best` does, or not at all,
+// or if a decision keeps them apart.
+spec fn Office.falls_short(self, at: Size, item: Size, best: Candidate) -> Bool {
+  if @decided.is_closed(at) or @decided.is_gone(item) or @decided.is_rejected(at, item) {
+    true
+  } else if ranking.score(@claims[at], @items[item], @nearby) is some(score) {
     score.total() + @margin < best.score.total()
   } else {
     true
@@ -149,7 +198,7 @@ spec fn Office.falls_short(self, at: Int, item: Int, best: Candidate) -> Bool {
 }
 
 // Is true if `rivals` has just the other claims that don't fall short, each once and in order.
-spec fn Office.are_the_rivals(self, rivals: [Size], at: Int, best: Candidate) -> Bool {
+spec fn Office.are_the_rivals(self, rivals: [Size], at: Size, best: Candidate) -> Bool {
   (every rival in rivals { rival < @claims.size })
     and (every later in 1..rivals.size { rivals[later - 1] < rivals[later] })
     and every other in 0..@claims.size {
@@ -167,6 +216,7 @@ spec fn names_every_thing(one: Facts, other: Facts) -> Bool {
 
 pub proof fn no_item_is_matched_twice(office: Office, one: Size, other: Size) {
   require one < other < office.claims.size
+  require not office.decided.is_closed(one) and not office.decided.is_closed(other)
 
   spec first = office.decide(one)
   spec second = office.decide(other)
@@ -181,12 +231,14 @@ pub proof fn unknown_places_earn_nothing(
   items: [Record],
   synonyms: Synonyms,
   nearby: Nearby,
+  decisions: [Decision],
   margin: Margin,
   at: Size,
 ) {
-  require at < claims.size
+  require at < claims.size and not decided.closes(decisions, at)
 
-  claim every offer in Office.new(claims, items, synonyms, nearby, margin).decide(at).candidates {
+  spec office = Office.new(claims, items, synonyms, nearby, decisions, margin)
+  claim every offer in office.decide(at).candidates {
     if nobody_knows(claims[at].place_words, synonyms)
         or nobody_knows(items[offer.item].place_words, synonyms) {
       offer.score.closeness.points == 0
@@ -249,7 +301,7 @@ fn Office.comes_close(self, score: Score, best: Score) -> Bool {
 // The description alone can't earn this total, and place and date can't make up for a description.
 fn is_good_fit(score: Score) -> Bool { score.total() >= 65 and score.description >= 30 }
 
-// Returns the other claims that the item fits nearly as well, or better.
+// Returns the other claims that the item is still open to, and fits nearly as well or better.
 fn Office.rivals(self, at: Size, best: Candidate) -> List<Size> {
   require best.item < @items.size
 
@@ -261,7 +313,9 @@ fn Office.rivals(self, at: Size, best: Candidate) -> List<Size> {
   for other, lost in @claims {
     if other != at
         and ranking.score(lost, @items[best.item], @nearby) is some(score)
-        and @comes_close(score, best.score) {
+        and @comes_close(score, best.score)
+        and not @decided.is_closed(other)
+        and @decided.is_left(other, best.item) {
       rivals.push(other)
     }
   }

@@ -1,6 +1,7 @@
 // Writes what the clerk reads: each claim's verdict, and its items with the reasons for their
 // scores.
 import printf
+import ./decisions { Decision }
 import ./descriptions { Term }
 import ./office { Margin, Office, Outcome }
 import ./places { Nearby }
@@ -8,7 +9,13 @@ import ./ranking { Candidate, Score }
 import ./records { Record }
 import ./synonyms { Synonyms }
 
-pub data Inputs { claims: List<Record>, items: List<Record>, synonyms: Synonyms, nearby: Nearby }
+pub data Inputs {
+  claims: List<Record>,
+  items: List<Record>,
+  synonyms: Synonyms,
+  nearby: Nearby,
+  decisions: List<Decision>?,  // none if the clerk named no file of them
+}
 
 // How many items to list for a claim. All that are in a near tie are listed, however many.
 pub type Top = Int where it >= 1
@@ -17,15 +24,23 @@ type Report { inputs: read Inputs, office: Office, top: Top }
 
 // Passes the text to `add` a claim at a time, since a long report needn't be held in memory.
 pub fn write<E>(inputs: Inputs, margin: Margin, top: Top, add: fn([u8]) fails E) {
-  office = Office.new(inputs.claims, inputs.items, inputs.synonyms, inputs.nearby, margin)
+  office = Office.new(
+    inputs.claims,
+    inputs.items,
+    inputs.synonyms,
+    inputs.nearby,
+    inputs.decisions else [],
+    margin,
+  )
   report = Report { inputs, office, top }
+  open = office.open_claims()
   var matched = 0, held = 0, unmatched = 0
-  for at in 0..office.claims.size {
+  for at in open {
     outcome = office.decide(at)
     match outcome.verdict {
       :matched => matched += 1
       :no_thing | :near_tie(_) | :poor_fit | :contested(_) | :different_thing => held += 1
-      :no_match => unmatched += 1
+      :no_match | :none_left => unmatched += 1
     }
 
     // The public writes the descriptions, and they mustn't be able to forge a line of the report.
@@ -33,7 +48,7 @@ pub fn write<E>(inputs: Inputs, margin: Margin, top: Top, add: fn([u8]) fails E)
     add("\n")
   }
 
-  add("{office.claims.size.with_noun("claim", "claims")}: {matched.with_commas()} matched, ")
+  add("{open.size.with_noun("claim", "claims")}: {matched.with_commas()} matched, ")
   add("{held.with_commas()} held for review, {unmatched.with_commas()} with no match\n")
 
   vague = office.items_naming_no_thing()
@@ -41,10 +56,20 @@ pub fn write<E>(inputs: Inputs, margin: Margin, top: Top, add: fn([u8]) fails E)
     ids = vague.map(item => inputs.items[item].id).join(", ")
     add("Items that name no thing, and so are never offered: {printf.replace_control_chars(ids)}\n")
   }
+
+  if inputs.decisions is some(decisions) { add("{decided_line(decisions)}\n") }
+}
+
+fn decided_line(decisions: [Decision]) -> Text {
+  returned = decisions.count(decision => decision is :returned(_, _)).with_commas()
+  withdrawn = decisions.count(decision => decision is :withdrawn(_)).with_commas()
+  disposed = decisions.count(decision => decision is :disposed(_)).with_commas()
+  "Decided: {returned} returned, {withdrawn} withdrawn, {disposed} disposed of"
 }
 
 fn Report.claim_lines(self, at: Size, outcome: Outcome) -> List<Text> {
-  proved require at < @office.claims.size and outcome == @office.decide(at)
+  proved require at < @office.claims.size and not @office.decided.is_closed(at)
+  proved require outcome == @office.decide(at)
 
   claim result.size >= 2 and result[1] == "  {@verdict_text(outcome)}"
 
@@ -96,7 +121,7 @@ fn Report.verdict_text(self, outcome: Outcome) -> Text {
   // Only a match is called one, and it names the best item.
   claim if outcome.verdict is :matched {
     result == "MATCH: {@inputs.items[outcome.candidates[0].item].id}"
-  } else if outcome.verdict is :no_match {
+  } else if outcome.verdict is :no_match | :none_left {
     result.starts_with("NO MATCH: ")
   } else {
     result.starts_with("REVIEW: ")
@@ -105,6 +130,7 @@ fn Report.verdict_text(self, outcome: Outcome) -> Text {
   match outcome.verdict {
     :no_thing => "REVIEW: the description names no thing"
     :no_match => "NO MATCH: nothing like it has been found on or after that day"
+    :none_left => "NO MATCH: everything like it has been rejected or has gone"
     :matched => "MATCH: {@best_id(outcome)}"
     :near_tie(count) => {
       "REVIEW: the top {count} items are within {@office.margin.with_noun("point", "points")}"

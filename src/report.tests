@@ -8,13 +8,17 @@ fn report_on(
   top: Top = 3,
   listed: Str = "backpack, knapsack",
   near: Str = "Hall, Cafe",
+  decided: Str? = none,
 ) -> Text {
   known = synonyms.read(listed)
+  lost = records.read("id,description,place,lost_on\n{claims.join("\n")}", :claims)
+  found = records.read("id,description,place,found_on\n{items.join("\n")}", :items)
   inputs = Inputs {
-    claims: records.read("id,description,place,lost_on\n{claims.join("\n")}", :claims),
-    items: records.read("id,description,place,found_on\n{items.join("\n")}", :items),
+    claims: lost,
+    items: found,
     synonyms: known,
     nearby: places.read(near, known),
+    decisions: decided.map(rows => decisions.read("claim,item,decision\n{rows}", lost, found)),
   }
 
   var output = List<u8>()
@@ -413,4 +417,29 @@ test "the limits that README.md gives are as it says" {
   printed = report_on_pair(lost, found)
   expect printed.contains("  MATCH: F1\n") and printed.contains(": both say {reason}\n")
   expect report_on_places("Level -1", "Level 1").contains("Level 1, the same place\n")
+}
+
+test "closed claims and gone items leave the report, and are counted last" {
+  claims = ["C1,hat,Hall,2027-01-04", "C2,hat,Hall,2027-01-04", "C3,suit,Hall,2027-01-04"]
+  items = ["F1,hat,Hall,2027-01-04", "F2,leathers,Hall,2027-01-04", "F3,black,Hall,2027-01-04"]
+  expect report_on(claims, items, decided: "C1,,withdrawn\nC3,F2,returned") == """
+    Claim C2: hat (lost 2027-01-04 at Hall)
+      MATCH: F1
+      1. F1, score 100: hat
+           description 60: both say hat
+           place 25: found at Hall, the same place
+           date 15: found 2027-01-04, the same day
+
+    1 claim: 1 matched, 0 held for review, 0 with no match
+    Items that name no thing, and so are never offered: F3
+    Decided: 1 returned, 1 withdrawn, 0 disposed of
+
+    """
+}
+
+test "a file with no decisions only adds their counts" {
+  claims = ["C1,hat,Hall,2027-01-04"]
+  items = ["F1,hat,Hall,2027-01-04"]
+  expect report_on(claims, items, decided: "")
+    == report_on(claims, items) + "Decided: 0 returned, 0 withdrawn, 0 disposed of\n"
 }

@@ -1,4 +1,6 @@
 // The proof that swapping words for their synonyms never changes a ranking or a verdict.
+import ./decided
+import ./decisions { Decision }
 import ./descriptions { Kinds }
 import ./groups { Group }
 import ./office { Margin, Office }
@@ -16,15 +18,16 @@ pub proof fn swapping_changes_no_outcome(
   swapped_items: [Record],
   synonyms: Synonyms,
   nearby: Nearby,
+  decisions: [Decision],
   margin: Margin,
   at: Size,
 ) {
   require records_agree(claims, swapped_claims, synonyms)
   require records_agree(items, swapped_items, synonyms)
-  require at < claims.size
+  require at < claims.size and not decided.closes(decisions, at)
 
-  claim Office.new(claims, items, synonyms, nearby, margin).decide(at)
-    == Office.new(swapped_claims, swapped_items, synonyms, nearby, margin).decide(at)
+  claim Office.new(claims, items, synonyms, nearby, decisions, margin).decide(at)
+    == Office.new(swapped_claims, swapped_items, synonyms, nearby, decisions, margin).decide(at)
 
   same_facts(claims, swapped_claims, synonyms, Kinds.new(synonyms))
   same_facts(items, swapped_items, synonyms, Kinds.new(synonyms))
@@ -38,22 +41,23 @@ pub proof fn retyping_changes_no_outcome(
   retyped_items: [Record],
   synonyms: Synonyms,
   nearby: Nearby,
+  decisions: [Decision],
   margin: Margin,
   at: Size,
 ) {
   require cells_agree(claims, retyped_claims, synonyms)
   require cells_agree(items, retyped_items, synonyms)
-  require at < claims.size
+  require at < claims.size and not decided.closes(decisions, at)
 
-  claim Office.new(claims, items, synonyms, nearby, margin).decide(at)
-    == Office.new(retyped_claims, retyped_items, synonyms, nearby, margin).decide(at)
+  claim Office.new(claims, items, synonyms, nearby, decisions, margin).decide(at)
+    == Office.new(retyped_claims, retyped_items, synonyms, nearby, decisions, margin).decide(at)
 
   retyped_records_agree(claims, retyped_claims, synonyms)
 
   // Once both files' words agree, the proof above applies.
   retyped_records_agree(items, retyped_items, synonyms)
   swapping_changes_no_outcome(
-    claims, retyped_claims, items, retyped_items, synonyms, nearby, margin, at,
+    claims, retyped_claims, items, retyped_items, synonyms, nearby, decisions, margin, at,
   )
 }
 

@@ -1,0 +1,54 @@
+// The clerk's decisions, arranged for looking up by claim and by item.
+import ./decisions { Decision }
+
+pub type Decided {
+  closed: Set<Size> = Set(),
+  gone: Map<Size, Decision> = Map(),
+  rejected: Map<Size, Set<Size>> = Map(),  // the items, by claim
+}
+
+pub fn Decided.of(decisions: [Decision]) -> Decided {
+  claim every at: Size { result.is_closed(at) == closes(decisions, at) }
+  claim every item: Size { result.is_gone(item) == removes(decisions, item) }
+  claim every at: Size {
+    every item: Size {
+      result.is_rejected(at, item) == decisions.has(:rejected(at, item))
+    }
+  }
+
+  var decided = Decided {}
+  for decision in decisions {
+    if decision.closed_claim() is some(at) { decided.closed.add(at) }
+    if decision.gone_item() is some(item) { decided.gone[item] = decision }
+    if decision is :rejected(at, item) { decided.rejected.get_or_insert(at, Set()).add(item) }
+  }
+
+  decided
+}
+
+pub fn Decided.is_closed(self, at: Size) -> Bool { @closed.has(at) }
+
+pub fn Decided.is_gone(self, item: Size) -> Bool { @gone.has(item) }
+
+pub fn Decided.is_rejected(self, at: Size, item: Size) -> Bool {
+  @rejected.get(at) is some(items) and items.has(item)
+}
+
+// Is true if the item may still be offered for the claim.
+pub fn Decided.is_left(self, at: Size, item: Size) -> Bool {
+  not @is_gone(item) and not @is_rejected(at, item)
+}
+
+// Is true if the claim was withdrawn, or had an item returned to it.
+pub spec fn closes(decisions: [Decision], at: Int) -> Bool {
+  any decision in decisions {
+    decision is :returned(closed, _) | :withdrawn(closed) and closed == at
+  }
+}
+
+// Is true if the item was returned, or disposed of.
+pub spec fn removes(decisions: [Decision], item: Int) -> Bool {
+  any decision in decisions {
+    decision is :returned(_, gone) | :disposed(gone) and gone == item
+  }
+}
