@@ -16,6 +16,14 @@ pub fn Decided.of(decisions: [Decision]) -> Decided {
     }
   }
 
+  claim every item: Size {
+    if result.returned_to(item) is some(at) {
+      decisions.has(:returned(at, item))
+    } else if result.is_gone(item) {
+      decisions.has(:disposed(item))
+    }
+  }
+
   var decided = Decided {}
   for decision in decisions {
     if decision.closed_claim() is some(at) { decided.closed.add(at) }
@@ -30,8 +38,21 @@ pub fn Decided.is_closed(self, at: Size) -> Bool { @closed.has(at) }
 
 pub fn Decided.is_gone(self, item: Size) -> Bool { @gone.has(item) }
 
+// Returns none if the item is still here, or was disposed of.
+pub fn Decided.returned_to(self, item: Size) -> Size? { @gone.get(item)?.closed_claim() }
+
 pub fn Decided.is_rejected(self, at: Size, item: Size) -> Bool {
   @rejected.get(at) is some(items) and items.has(item)
+}
+
+pub fn Decided.rejected_by(self, at: Size) -> List<Size> {
+  claim every item: Size { result.has(item) == @is_rejected(at, item) }
+
+  // They're in the order of their file, each once.
+  claim every later in 1..result.size { result[later - 1] < result[later] }
+
+  items = @rejected.get(at) else return []
+  items.keys().sorted()
 }
 
 // Is true if the item may still be offered for the claim.

@@ -66,7 +66,11 @@ pub type Verdict =
   | contested(rivals: List<Size>)  // by the claims at these positions
   | different_thing                // each description names a thing that the other doesn't
 
-pub data Outcome { candidates: List<Candidate>, verdict: Verdict }
+pub data Outcome {
+  candidates: List<Candidate>,
+  verdict: Verdict,
+  already_gone: Candidate?,  // an item that has left the office, and may have been this person's
+}
 
 // Returns the positions of the claims that haven't been closed.
 pub fn Office.open_claims(self) -> List<Size> {
@@ -152,6 +156,29 @@ pub fn Office.decide(self, at: Size) -> Outcome {
       and not names_every_thing(@items[best.item], @claims[at])
   }
 
+  // A warning names the best of the gone items that would have been good candidates, and the
+  // earliest among equals. No ranked item scores higher.
+  claim if result.already_gone is some(gone) {
+    gone.item < @items.size
+      and @missed_score(at, gone.item) == gone.score
+      and (every offer in result.candidates { offer.score.total() <= gone.score.total() })
+      and every item in 0..@items.size {
+        if @missed_score(at, item) is some(score) {
+          score.total() < gone.score.total()
+            or (score.total() == gone.score.total() and gone.item <= item)
+        }
+      }
+  }
+
+  // Nobody goes unwarned that something like theirs has gone, unless a better item is still here.
+  claim if result.already_gone is none {
+    every item in 0..@items.size {
+      if @missed_score(at, item) is some(score) {
+        result.candidates is [best, ..] and best.score.total() > score.total()
+      }
+    }
+  }
+
   ranked = ranking.rank(@claims[at], @items, @nearby)
   candidates = ranked.filter(offer => @decided.is_left(at, offer.item))
   proof if candidates is [best, ..] { close_ones_come_first(self, candidates, best.score) }
@@ -162,7 +189,7 @@ pub fn Office.decide(self, at: Size) -> Outcome {
     @verdict(at, candidates)
   }
 
-  Outcome { candidates, verdict }
+  Outcome { candidates, verdict, already_gone: @already_gone(at, ranked, candidates) }
 }
 
 // Returns the positions of the items that are still here, but that no claim could ever be offered.
@@ -204,6 +231,19 @@ spec fn Office.are_the_rivals(self, rivals: [Size], at: Size, best: Candidate) -
     and every other in 0..@claims.size {
       rivals.has(other) == (other != at and not @falls_short(other, best.item, best))
     }
+}
+
+// The item's score, if it has gone, is a good fit for the claim, and wasn't rejected by it.
+spec fn Office.missed_score(self, at: Size, item: Size) -> Score? {
+  if @decided.is_gone(item)
+      and not @decided.is_rejected(at, item)
+      and ranking.score(@claims[at], @items[item], @nearby) is some(score)
+      and score.total() >= 65
+      and score.description >= 30 {
+    score
+  } else {
+    none
+  }
 }
 
 spec fn has_a_thing(facts: Facts) -> Bool {
@@ -292,6 +332,18 @@ fn Office.verdict(self, at: Size, candidates: [Candidate]) -> Verdict {
   }
 
   :matched
+}
+
+// `ranked` is the claim's ranking before any decision, and `left` is what remains of it.
+fn Office.already_gone(self, at: Size, ranked: [Candidate], left: [Candidate]) -> Candidate? {
+  gone = try ranked.first_where(offer => {
+    is_good_fit(offer.score)
+      and @decided.is_gone(offer.item)
+      and not @decided.is_rejected(at, offer.item)
+  })
+
+  if left.first() is some(best) and best.score.total() > gone.score.total() { return none }
+  gone
 }
 
 fn Office.comes_close(self, score: Score, best: Score) -> Bool {

@@ -109,7 +109,23 @@ fn Report.claim_lines(self, at: Size, outcome: Outcome) -> List<Text> {
     )
   }
 
+  rejected = @office.decided.rejected_by(at)
+  if not rejected.is_empty() {
+    lines.push("  Rejected: {rejected.map(item => @inputs.items[item].id).join(", ")}")
+  }
+
+  if outcome.already_gone is some(gone) { lines.push(@gone_line(gone)) }
+
   lines
+}
+
+fn Report.gone_line(self, gone: Candidate) -> Text {
+  fate = match @office.decided.returned_to(gone.item) {
+    some(owner) => "returned to {@inputs.claims[owner].id}"
+    none => "disposed of"
+  }
+
+  "  Already gone: {@inputs.items[gone.item].id}, score {gone.score.total()}, {fate}"
 }
 
 fn Report.item_line(self, position: Size, candidate: Candidate) -> Text {
