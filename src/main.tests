@@ -1,6 +1,6 @@
 // These tests run the real main on a simulated machine.
 import server/scenarios { CommandResult, run_command, write_file }
-import ./model { Entry, Lists, Place, Word }
+import ./model { Entry, Lists, Place, Ruling, Word }
 import ./typist { Season, Typist }
 
 const found_file = """
@@ -188,16 +188,21 @@ fn compare_with_model(
   take clerk: Typist,
   margin: Margin,
   tops: [Int],
+  drawn: List<Ruling>? = none,
 ) {
+  rulings = drawn.map(each => model.allowed(each, claims, items))
+  files = if rulings is none { all_files } else { with_decisions }
   with_tool(() => {
     write_file("claims", "id,description,place,lost_on\n{clerk.rows(claims, "C")}")
     write_file("found", "id,description,place,found_on\n{clerk.rows(items, "F")}")
     write_file("synonyms", clerk.synonyms_file())
     write_file("nearby", clerk.nearby_file())
+    if rulings is some(given) { write_file("decisions", clerk.decisions_file(given)) }
     for top in tops {
-      run = run_command("{all_files} --margin {margin} --top {top}")
+      run = run_command("{files} --margin {margin} --top {top}")
       expect run.exit_code == 0
-      expect outline_of(run.stdout) == model.outline(claims, items, clerk.lists, margin, top)
+      expect outline_of(run.stdout)
+        == model.outline(claims, items, clerk.lists, rulings, margin, top)
     }
   })
 }
@@ -210,9 +215,49 @@ test "the report agrees with a plain model, whatever the lists and however the w
   margin: Margin,
   few: u8,
   seed: u64,
+  rulings: List<Ruling>,
 ) with scenarios {
   clerk = Typist.new(own_lists else model.usual_lists(), season, seed)
   compare_with_model(claims, items, clerk, margin, [items.size + 1, Int(few) % 3 + 1])
+  compare_with_model(claims, items, clerk, margin, [Int(few) % 3 + 1], rulings)
+}
+
+// A record of an office that has only hats, so that they tie and are contested.
+data Hat { color: Bool?, is_in_hall: Bool, day: HatDay }
+
+type HatDay = Int where 0 <= it <= 6
+type Hats = List<Hat> where 1 <= it.size <= 6
+
+fn Hat.entry(self) -> Entry {
+  rest: List<Word> = match @color {
+    some(true) => [:red]
+    some(false) => [:blue]
+    none => []
+  }
+
+  Entry { first: :hat, rest, place: if @is_in_hall { :hall } else { :cafe }, day: @day }
+}
+
+test "the report agrees with a plain model on decisions about things that are much alike" (
+  claims: Hats,
+  items: Hats,
+  rulings: List<Ruling>,
+  is_strict: Bool,
+  seed: u64,
+) with scenarios {
+  clerk = Typist.new(model.usual_lists(), :new_year, seed)
+  lost = claims.map(hat => hat.entry())
+  found = items.map(hat => hat.entry())
+  for count in 0..=min(rulings.size, 5) {
+    compare_with_model(
+      lost,
+      found,
+      clerk,
+      if is_strict { 0 } else { 10 },
+      [2],
+      copy rulings[..count],
+    )
+  }
 }
 
 // Generated lists seldom join a filler or a detail to a word that decides a ranking.

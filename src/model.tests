@@ -146,11 +146,57 @@ fn description_points(lost: Thought, found: Thought) -> Int {
   60 * 2 * lost.weight_shared(found) / (total * if clash { 2 } else { 1 })
 }
 
+pub type Action = rejected | returned | withdrawn | disposed
+
+// A withdrawal has no use for its item, or a disposal for its claim.
+pub data Ruling { action: Action, at: u8, item: u8 }
+
+fn Ruling.closes(self, at: Int) -> Bool { @action is :returned | :withdrawn and @at == at }
+
+fn Ruling.removes(self, item: Int) -> Bool { @action is :returned | :disposed and @item == item }
+
+fn Ruling.clashes_with(self, other: Ruling) -> Bool {
+  actions = [@action, other.action]
+  (@closes(other.at) and other.closes(@at))
+    or (@removes(other.item) and other.removes(@item))
+    or (actions.has(:rejected)
+      and actions.has(:returned)
+      and (@at, @item) == (other.at, other.item))
+}
+
+// Points the rulings at these records, and leaves out those that would be mistakes.
+pub fn allowed(rulings: [Ruling], claims: [Entry], items: [Entry]) -> List<Ruling> {
+  var kept = List<Ruling>()
+  if claims.is_empty() or items.is_empty() { return kept }
+
+  for drawn in rulings {
+    ruling = Ruling {
+      ..drawn,
+      at: u8(Int(drawn.at) % claims.size),
+      item: u8(Int(drawn.item) % items.size),
+    }
+
+    is_too_early = ruling.action == :returned and items[ruling.item].day < claims[ruling.at].day
+    if not is_too_early and not kept.any(each => each.clashes_with(ruling)) { kept.push(ruling) }
+  }
+
+  kept
+}
+
 data Office {
   claims: List<Thought>,
   items: List<Thought>,
   nearby: List<List<List<Word>>>,
+  rulings: List<Ruling>,
   margin: Int,
+}
+
+fn Office.is_closed(self, at: Int) -> Bool { @rulings.any(ruling => ruling.closes(at)) }
+
+fn Office.is_gone(self, item: Int) -> Bool { @rulings.any(ruling => ruling.removes(item)) }
+
+fn Office.is_rejected(self, at: Int, item: Int) -> Bool {
+  @rulings.any(ruling => ruling.action == :rejected and ruling.at == at and ruling.item == item)
 }
 
 fn Office.place_points(self, lost: List<Word>, found: List<Word>) -> Int {
@@ -167,23 +213,36 @@ fn Office.score(self, lost: Thought, found: Thought) -> Int? {
   description_points(lost, found) + @place_points(lost.place, found.place) + date_points
 }
 
-// Returns each claim's verdict and then its ranking, and last the summary and the items that name
-// no thing, as the report words them.
-pub fn outline(claims: [Entry], items: [Entry], lists: Lists, margin: Int, top: Int) -> List<Text> {
+// Returns each open claim's verdict, ranking and decisions, and last the summary, the items that
+// name no thing and the counts of decisions, as the report words them.
+pub fn outline(
+  claims: [Entry],
+  items: [Entry],
+  lists: Lists,
+  rulings: List<Ruling>?,
+  margin: Int,
+  top: Int,
+) -> List<Text> {
   office = Office {
     claims: claims.map(entry => lists.thought(entry)),
     items: items.map(entry => lists.thought(entry)),
     nearby: lists.nearby.map(line => line.map(place => lists.name_of(place))),
+    rulings: rulings else [],
     margin,
   }
 
-  var lines = List<Text>()
+  var lines = List<Text>(), open = 0
   for at, lost in office.claims {
+    if office.is_closed(at) { continue }
+
+    open += 1
     scores = office.items.map(found => office.score(lost, found))
     var ranked = List<(Int, Int)>()
     for total in reverse 0..101 {
       for item, score in scores {
-        if score == total { ranked.push((item, total)) }
+        if score == total and not office.is_gone(item) and not office.is_rejected(at, item) {
+          ranked.push((item, total))
+        }
       }
     }
 
@@ -196,27 +255,62 @@ pub fn outline(claims: [Entry], items: [Entry], lists: Lists, margin: Int, top: 
 
       lines.push("{index + 1}. F{item}, score {total}")
     }
+
+    lines.append(office.decision_lines(at, ranked))
   }
 
   counts = ["MATCH", "REVIEW", "NO MATCH"].map(word => lines.count(line => line.starts_with(word)))
   lines.push(
-    "{claims.size.with_noun("claim", "claims")}: {counts[0]} matched, {counts[1]} held for review, {counts[2]} with no match"
+    "{open.with_noun("claim", "claims")}: {counts[0]} matched, {counts[1]} held for review, {counts[2]} with no match"
   )
 
   var vague = List<Text>()
   for at, found in office.items {
-    if found.things.is_empty() { vague.push("F{at}") }
+    if found.things.is_empty() and not office.is_gone(at) { vague.push("F{at}") }
   }
 
   if not vague.is_empty() {
     lines.push("Items that name no thing, and so are never offered: {vague.join(", ")}")
   }
 
+  if rulings is some(given) {
+    totals = Action.all.map(action => given.count(ruling => ruling.action == action))
+    lines.push("Decided: {totals[1]} returned, {totals[2]} withdrawn, {totals[3]} disposed of")
+  }
+
+  lines
+}
+
+fn Office.decision_lines(self, at: Int, ranked: [(Int, Int)]) -> List<Text> {
+  var rejected = List<Text>(), warning = "", highest = 0
+  for item, found in @items {
+    if @is_rejected(at, item) {
+      rejected.push("F{item}")
+      continue
+    }
+
+    ruling = @rulings.first_where(each => each.removes(item)) else continue
+    total = @score(@claims[at], found) else continue
+    if total >= 65 and description_points(@claims[at], found) >= 30 and total > highest {
+      highest = total
+      fate = if ruling.action == :returned { "returned to C{ruling.at}" } else { "disposed of" }
+      warning = "Already gone: F{item}, score {total}, {fate}"
+    }
+  }
+
+  var lines = List<Text>()
+  if not rejected.is_empty() { lines.push("Rejected: {rejected.join(", ")}") }
+  if highest > 0 and ranked.all(each => each.1 <= highest) { lines.push(warning) }
+
   lines
 }
 
 fn Office.verdict(self, at: Int, ranked: [(Int, Int)]) -> Text {
   if @claims[at].things.is_empty() { return "REVIEW: the description names no thing" }
+
+  if ranked.is_empty() and @items.any(found => @score(@claims[at], found) is not none) {
+    return "NO MATCH: everything like it has been rejected or has gone"
+  }
 
   (item, best) =
     ranked.first() else return "NO MATCH: nothing like it has been found on or after that day"
@@ -232,6 +326,7 @@ fn Office.verdict(self, at: Int, ranked: [(Int, Int)]) -> Text {
 
   var rivals = List<Text>()
   for other, lost in @claims {
+    if @is_closed(other) or @is_rejected(other, item) { continue }
     if other != at and @score(lost, @items[item]) is some(total) and total >= best - @margin {
       rivals.push("C{other}")
     }

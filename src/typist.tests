@@ -2,7 +2,7 @@
 // choices, so none of them may change an outcome.
 import random
 import time
-import ./model { Entry, Lists, Word }
+import ./model { Entry, Lists, Ruling, Word }
 
 const gaps: List<Text> = [" ", ", ", "-", "/", " (", "). ", "—", "\u{a0}", "™ ", " \"", "…"]
 
@@ -42,6 +42,24 @@ pub fn Typist.synonyms_file(edit self) -> Text {
 pub fn Typist.nearby_file(edit self) -> Text {
   lines = copy @lists.nearby
   lines.map(line => line.map(place => @cell(model.words_of(place))).join(",")).join("\r\n")
+}
+
+// The rows may come in any order.
+pub fn Typist.decisions_file(edit self, rulings: [Ruling]) -> Text {
+  var rows = rulings.map(ruling => {
+    claim_id = if ruling.action == :disposed { "" } else { "C{ruling.at}" }
+    item_id = if ruling.action == :withdrawn { "" } else { "F{ruling.item}" }
+    word = if @rng.below(2) == 0 {
+      Text(ruling.action.name)
+    } else {
+      ruling.action.name.upper_ascii()
+    }
+
+    "{claim_id},{item_id},{word}\n"
+  })
+
+  @rng.shuffle(edit rows)
+  "claim,item,decision\n{rows.join("")}"
 }
 
 // Writes a quoted cell, with any synonym in place of each word.
