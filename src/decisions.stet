@@ -29,10 +29,33 @@ pub fn Decision.gone_item(self) -> Size? {
 
 // Fails at the first bad row. Skipping one could offer someone an item that has gone.
 pub fn read(text: Str, claims: [Record], items: [Record]) -> List<Decision> {
+  // No decision is left out, added or changed.
+  claim if succeeds {
+    rows_of(text) is [header, ..]
+      and are_decisions_of(result, header, rows_of(text)[1..], claims, items)
+  }
+
+  // No claim is closed twice, no item goes twice, and nobody is handed what they've rejected.
+  claim if succeeds { have_no_clash(result) }
+
+  // Nobody is handed an item that was found before they lost theirs.
+  claim if succeeds {
+    every decision in result { is_in_time(decision, claims, items) }
+  }
+
   read_rows(text, claims, items) catch csv.ParseError(e) { fail Problem.from_csv(e, e.line) }
 }
 
 fn read_rows(text: Str, claims: [Record], items: [Record]) -> List<Decision> {
+  claim if succeeds {
+    rows_of(text) is [header, ..]
+      and are_decisions_of(result, header, rows_of(text)[1..], claims, items)
+  }
+
+  claim if succeeds {
+    have_no_clash(result) and every decision in result { is_in_time(decision, claims, items) }
+  }
+
   var reader = csv.reader(text, ',')
   if not next_row(edit reader) {
     fail Problem { line: 1, message: "there's no column named claim" }
@@ -42,9 +65,32 @@ fn read_rows(text: Str, claims: [Record], items: [Record]) -> List<Decision> {
   item_ids = Ids.of(items, "item")
   columns = read_header(reader.row, reader.line, claim_ids, item_ids)
   var decisions = List<Decision>(), earlier = Lines {}
+  spec header = rows_of(text)[0]
+  spec var done = rows_of(text)[..0]
   while next_row(edit reader) {
+    // The rows that are done and those that remain are the whole file.
+    invariant done + filled_rows(reader.remaining()) == rows_of(text)[1..]
+
+    // Each row that's done has its decision, and a later one will be checked against it.
+    invariant are_decisions_of(decisions, header, done, claims, items)
+    invariant every decision in decisions {
+      earlier.has(decision) and is_in_time(decision, claims, items)
+    }
+
+    invariant have_no_clash(decisions)
+
+    spec cells = rows_of(text)[1 + done.size]
+    spec done = done + [cells]
+    prove are_cells(cells, reader.row)
+
     row = read_row(reader.row, columns, reader.line)
+    prove has_cell(header, cells, "claim", row.claim_id)
+    prove has_cell(header, cells, "item", row.item_id)
+    prove has_cell(header, cells, "decision", row.word)
+
     decision = row.decision(claim_ids, item_ids)
+    prove is_decision_of(decision, header, cells, claims, items)
+
     earlier.add(decision, row)
     if decision is :returned(at, item) { row.check_dates(claims[at], items[item]) }
     decisions.push(decision)
@@ -86,7 +132,11 @@ fn read_row(cells: [Text], columns: Columns, line: Int) -> Row {
 
 type Kind = rejected | returned | withdrawn | disposed
 
-fn kind_of(word: Str) -> Kind? { Kind.from_name(word.lower_ascii()) }
+fn kind_of(word: Str) -> Kind? {
+  claim if result is some(kind) { word.lower_ascii() == kind.name }
+
+  Kind.from_name(word.lower_ascii())
+}
 
 fn is_decision(cell: Str) -> Bool { kind_of(unicode.trim(cell)) is not none }
 
@@ -116,6 +166,8 @@ fn Row.mistake(self, take message: Text) -> Problem { Problem { line: @line, mes
 type Ids { positions: Map<Text, Size>, noun: Text }
 
 fn Ids.of(records: [Record], noun: Str) -> Ids {
+  claim every id, at in result.positions { at < records.size and records[at].id == id }
+
   var positions = Map<Text, Size>()
   for at, record in records { positions[record.id] = at }
   Ids { positions, noun }
@@ -168,4 +220,83 @@ fn Lines.add(edit self, decision: Decision, row: Row) {
 
     @returned[(at, item)] = row.line
   }
+}
+
+spec fn Lines.has(self, decision: Decision) -> Bool {
+  match decision {
+    :rejected(at, item) => @rejected.has((at, item))
+    :returned(at, item) => @returned.has((at, item)) and @closed.has(at) and @gone.has(item)
+    :withdrawn(at) => @closed.has(at)
+    :disposed(item) => @gone.has(item)
+  }
+}
+
+spec fn have_no_clash(decisions: [Decision]) -> Bool {
+  every later in 0..decisions.size {
+    every earlier in 0..later {
+      not clashes(decisions[earlier], decisions[later])
+        and not clashes(decisions[later], decisions[earlier])
+    }
+  }
+}
+
+// `have_no_clash` tries each pair both ways round.
+spec fn clashes(one: Decision, other: Decision) -> Bool {
+  match one {
+    :rejected(at, item) => other == :returned(at, item)
+    :returned(at, item) => other is :returned(owner, gone) and (owner == at or gone == item)
+    :withdrawn(at) => other is :returned(closed, _) | :withdrawn(closed) and closed == at
+    :disposed(item) => other is :returned(_, gone) | :disposed(gone) and gone == item
+  }
+}
+
+spec fn is_in_time(decision: Decision, claims: [Record], items: [Record]) -> Bool {
+  if decision is :returned(at, item) {
+    at < claims.size and item < items.size and claims[at].date <= items[item].date
+  }
+}
+
+// Is true if each row has its decision, in the same order.
+spec fn are_decisions_of(
+  decisions: [Decision],
+  header: [List<u8>],
+  rows: [List<List<u8>>],
+  claims: [Record],
+  items: [Record],
+) -> Bool {
+  decisions.size == rows.size and every at, decision in decisions {
+    is_decision_of(decision, header, rows[at], claims, items)
+  }
+}
+
+spec fn is_decision_of(
+  decision: Decision,
+  header: [List<u8>],
+  row: [List<u8>],
+  claims: [Record],
+  items: [Record],
+) -> Bool {
+  opaque
+  match decision {
+    :rejected(at, item) => {
+      at < claims.size
+        and item < items.size
+        and says(header, row, claims[at].id, items[item].id, "rejected")
+    }
+    :returned(at, item) => {
+      at < claims.size
+        and item < items.size
+        and says(header, row, claims[at].id, items[item].id, "returned")
+    }
+    :withdrawn(at) => at < claims.size and says(header, row, claims[at].id, "", "withdrawn")
+    :disposed(item) => item < items.size and says(header, row, "", items[item].id, "disposed")
+  }
+}
+
+spec fn says(header: [List<u8>], row: [List<u8>], claim_id: Str, item_id: Str, word: Str) -> Bool {
+  has_cell(header, row, "claim", claim_id)
+    and has_cell(header, row, "item", item_id)
+    and any typed: Text {
+      has_cell(header, row, "decision", typed) and typed.lower_ascii() == word
+    }
 }
