@@ -22,7 +22,7 @@ with 0 after a report, 1 for a mistake in a file, 2 for a wrong option or a file
 and 3 if the report couldn't be written.
 
 ## The files
-They're all UTF-8, and example/ has one of each. The last two are optional.
+They're all UTF-8, and example/ has one of each. The last three are optional.
 
 | Option | Layout |
 |-|-|
@@ -30,13 +30,14 @@ They're all UTF-8, and example/ has one of each. The last two are optional.
 | `--claims` | CSV with the columns `id`, `description`, `place` and `lost_on` |
 | `--synonyms` | On each line, single words that mean the same, with commas between. Lines that share a word are joined. |
 | `--nearby` | On each line, places that are all near one another, with commas between. Lines aren't joined. |
+| `--decisions` | CSV with the columns `claim`, `item` and `decision`, as Decisions says |
 
 Dates are YYYY-MM-DD, and one before 2000-01-01 or after 2099-12-31 is a mistake. They aren't compared
 with today's, so one in the future is accepted. A place may be blank, and other columns are ignored. In
 the two lists, a line that begins with `#` and a space is a comment.
 
-Case and accents make no difference. Punctuation and most symbols separate words, as a space does, and
-are otherwise ignored. So "I.D." isn't "ID". An apostrophe, ' or ’, doesn't separate words.
+Case and accents make no difference to a word. Punctuation and most symbols separate words, as a space
+does, and are otherwise ignored. So "I.D." isn't "ID". An apostrophe, ' or ’, doesn't separate words.
 
 Each currency sign, such as £, $ or €, is a word of its own, with or without spaces around it. It counts
 as a thing, so "£20 note" isn't matched to "€20 note". It can be listed as a synonym, as in `£, pounds`.
@@ -70,7 +71,7 @@ they're listed as synonyms. A possessive is still its noun, so "PS4's" is "PS4".
 ## Scores
 An item is ranked for a claim if it was found on or after the day of the loss, and the descriptions
 share a *thing*: any word but a color, a detail ("small", "leather") or a filler ("the", "with").
-Those three lists are in src/descriptions.stet.
+Those three lists are in src/descriptions.stet. Decisions can take an item out of a ranking.
 
 | Part | Points, out of 100 |
 |-|-|
@@ -84,10 +85,10 @@ The first that applies is given. The margin is 10 points, or `--margin N`.
 | Verdict | When |
 |-|-|
 | REVIEW | The claim's description names no thing, as in "leathers" or "small and black". No items are listed. |
-| NO MATCH | No item is ranked. |
+| NO MATCH | No item is ranked. It says so if decisions took all that would have been. |
 | REVIEW | The second item is within the margin of the best. |
 | REVIEW | The best item is a poor fit: it scores under 65, or under 30 for its description. |
-| REVIEW | Another claim scores the best item higher, or within the margin. |
+| REVIEW | Another open claim, which hasn't rejected the best item, scores it higher or within the margin. |
 | REVIEW | The best item may be a different thing: its description and the claim's each name a thing that the other doesn't. |
 | MATCH | Otherwise. |
 
@@ -95,10 +96,70 @@ Words alone can't always tell what an object is. The last reason for a review ho
 such as "wallet with cards" and "wallet with cash". And extra things on just one side aren't a reason,
 so "black phone" still matches "black phone charger".
 
-A found item that names no thing is never offered. If there are any, a line after the summary gives
+A found item that names no thing is never offered. If any haven't gone, a line after the summary gives
 their ids in file order:
 
     Items that name no thing, and so are never offered: F1, F3
+
+## Decisions
+The clerk records what has been settled in a file, and names it with `--decisions` each morning. The
+command never writes it. Leave settled claims and items in their own files, since the ids have to be there.
+
+| Decision | Ids given | Meaning |
+|-|-|-|
+| rejected | both | The item isn't this person's. It isn't ranked for the claim, and the claim doesn't contest it. |
+| returned | both | It was handed over. The claim is *closed*, and the item is *gone*. |
+| withdrawn | claim only | The claim is closed. |
+| disposed | item only | The item is gone. |
+
+Capitals make no difference in a decision, but do in an id. A closed claim isn't printed or counted, and
+contests nothing. A gone item isn't ranked. The usual verdicts apply to what's left, so rejecting one of
+two tied items can leave a MATCH. If decisions took every item that a claim would have had, it gets
+`NO MATCH: everything like it has been rejected or has gone`.
+
+example/decisions.csv has these rows:
+
+    claim,item,decision,note
+    C2,F4,rejected,Hers has a wooden handle
+    ,F1,disposed,Soaked through
+    C3,,withdrawn,Found them at home
+
+Add `--decisions example/decisions.csv` to the command at the top, and the report is:
+
+    Claim C1: My blue backpack with a laptop (lost 2027-01-04 at Platform 1)
+      REVIEW: the best item, F5, is a poor fit
+      1. F5, score 30: Red backpack
+           description 15: both say backpack; only the claim says blue, laptop; only the item says red; halved, as colors differ
+           place 0: found at Car park, not near Platform 1
+           date 15: found 2027-01-05, 1 day later
+      Already gone: F1, score 90, disposed of
+
+    Claim C2: Black umbrella (lost 2027-01-05 at Ticket hall)
+      MATCH: F3
+      1. F3, score 100: Black umbrella
+           description 60: both say black, umbrella
+           place 25: found at Ticket hall, the same place
+           date 15: found 2027-01-05, the same day
+      Rejected: F4
+
+    2 claims: 1 matched, 1 held for review, 0 with no match
+    Decided: 0 returned, 1 withdrawn, 1 disposed of
+
+- `Rejected` lists every item that was rejected for the claim, gone or not, in the found file's order.
+- `Already gone` warns that this person's property may have left the office, and changes no verdict. It
+  names the best gone item that would have been ranked, and the earliest in the file among equals. One
+  that the claim rejected, or that's a poor fit, doesn't count. There's no warning if a ranked item
+  scores higher. For an item that was handed over, the line ends as in `returned to C2`.
+- `Decided` is the last line whenever the option is given.
+
+These are mistakes, and where two rows clash, the later is blamed:
+- any other decision, an id that isn't in its file, or an id that's missing or shouldn't be given
+- a claim closed twice, or an item gone twice, even by identical rows
+- an item both rejected by and returned to the same claim
+- an item returned to a claim though it was found before the day of that loss
+
+Otherwise the order of rows makes no difference. A rejection may be repeated, and may name a closed claim
+or a gone item. An item may be returned to a claim whose description it doesn't fit.
 
 ## Limits
 - The plural rules can join two names. "Bracelet engraved Louise" is matched to "bracelet engraved
@@ -112,26 +173,40 @@ their ids in file order:
 ## What's proved, and what's tested
 The proofs rely on the claims of Stet's own libraries, such as csv and unicode.
 
-**Reading the records** (src/records.stet, src/main.stet)
+**Reading the records** (src/records.stet, src/sheet.stet, src/main.stet)
 - Proved: if a file is accepted, each row that isn't blank has become one record, in order, with that
   row's id, description, place and date. No two have the same id, and every date is in the years 2000
-  to 2099. The report is given all of those records, and isn't begun if any of the four files couldn't
+  to 2099. The report is given all of those records, and isn't begun if any of the five files couldn't
   be read or was refused.
 - Only tested: that a good file is accepted, which mistake and line a bad one is refused for, that each
   option's file is the one used, and that every word of a description or a place is found.
 - The proof takes a row to be what CSV says it is. That two stray quotes can't join two good rows into
   one is only tested. They still can if one of the rows also has a bad date or too few cells.
 
-**Rankings and verdicts** (src/ranking.stet, src/office.stet)
-- Proved: no item that was found before the day of the loss is ranked. Every other item that shares a
-  thing with the claim is ranked once, with the highest score first and equal scores in file order.
-- Proved: each claim gets the verdict that the table above gives it. So in a match, no other item is
-  within the margin, and the two descriptions don't each name a thing that the other doesn't.
+**Reading the decisions** (src/decisions.stet, src/main.stet)
+- Proved: if the file is accepted, each row that isn't blank has become one decision, of that row's
+  kind and about the claim and item with its ids. No two of them clash, and no item is returned that was
+  found before the loss. The report is given all of them.
+- Only tested: that a good file is accepted, which mistake and line a bad one is refused for, and that
+  two stray quotes can't join two good rows into one. They still can if one of the rows is also bad.
+
+**Rankings and verdicts** (src/ranking.stet, src/decided.stet, src/office.stet)
+- Proved: no item is ranked that was found before the day of the loss, has gone, or was rejected for
+  that claim. Every other item that shares a thing with the claim is ranked once, with the highest
+  score first and equal scores in file order.
+- Proved: one person's rejections never change anyone else's ranking, and nor does the order of the
+  decisions. A rejection can change another's verdict, by ending a contest.
+- Proved: each open claim gets the verdict that the table above gives it. So in a match, no other item
+  that's left is within the margin, and the two descriptions don't each name a thing that the other
+  doesn't.
 - Proved: a claim that names no thing is held for review, and never gets NO MATCH. The list of items
-  that name no thing has all of those and no others, each once and in file order.
+  that name no thing has all of those that haven't gone and no others, each once and in file order.
 - Proved: a near tie counts just the items within the margin of the best. A contested item's rivals
-  are just the other claims that score it higher or within the margin, each once.
-- Proved: no item is matched to two claims in one run.
+  are just the other open claims that haven't rejected it, and score it higher or within the margin,
+  each once.
+- Proved: no item is matched to two claims in one run, whatever has been decided.
+- Proved: the lists of open claims and of a claim's rejected items are exact, and in file order. The
+  item that's chosen for a warning, if any, is the one that Decisions describes.
 - Proved: an item earns no points for its place if that or the claim's is blank, "unknown" or "N/A",
   or has synonyms in place of those words.
 - Only tested: the other points that each part earns, which places are near, and which words are
@@ -140,9 +215,10 @@ The proofs rely on the claims of Stet's own libraries, such as csv and unicode.
 **The report** (src/report.stet)
 - Proved: a claim gets a line for each of its top items, in order, and for every other item within the
   margin of the best. Only a match is called MATCH, and it names the best item.
-- Only tested: that the report passes the records and the margin on unchanged, that it prints every
-  claim, and that an item's line shows that item and its score. So are the rest of the wording, the
-  reasons, the summary, and the printing of the items that name no thing.
+- Only tested: that the report passes the records, the decisions and the margin on unchanged, that it
+  prints every open claim, and that an item's line shows that item and its score. So are the rest of
+  the wording, the reasons, the summary, the printing of the items that name no thing, and the
+  `Rejected`, `Already gone` and `Decided` lines.
 
 **Synonyms** (src/synonyms.stet, src/swapping.stet)
 - Proved: the words on a line of the list get one meaning, and joining the lines never gives one
@@ -164,8 +240,10 @@ The proofs rely on the claims of Stet's own libraries, such as csv and unicode.
 - Only tested: which look-alikes are listed, and that about 250 common belongings are all different
   things. The table itself can link unrelated words, as Plurals says.
 
-The whole command is also compared with a plain model. The records, both lists, the dates, the margin
-and `--top` are generated, and the words are typed with synonyms, plurals, accents and punctuation.
+The whole command is also compared with a plain model. The records, both lists, the dates, the
+decisions, the margin and `--top` are generated, and the words are typed with synonyms, plurals, accents
+and punctuation.
 
 Every claim is compared with every item. 1,000 claims against 20,000 items take from half a second to
 3 seconds if the descriptions are a few words long, and about 20 seconds if each claim has 50 words.
+A million decisions add about 2 seconds.

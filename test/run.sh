@@ -6,7 +6,7 @@ example=$(dirname "$0")/../example
 
 run_example() {
   "$PROGRAM" --found "$example/found.csv" --claims "$example/claims.csv" \
-    --synonyms "$example/synonyms.txt" --nearby "$example/nearby.txt"
+    --synonyms "$example/synonyms.txt" --nearby "$example/nearby.txt" "$@"
 }
 
 run_example > report
@@ -20,6 +20,17 @@ END
 
 # F2 fits the first claim best, but was found two days before the loss.
 if grep F2 report; then exit 1; fi
+
+run_example --decisions "$example/decisions.csv" > report
+grep -E '^(  [A-Z]|[0-9]|Decided)' report > verdicts
+diff - verdicts <<END
+  REVIEW: the best item, F5, is a poor fit
+  Already gone: F1, score 90, disposed of
+  MATCH: F3
+  Rejected: F4
+2 claims: 1 matched, 1 held for review, 0 with no match
+Decided: 0 returned, 1 withdrawn, 1 disposed of
+END
 
 # A report that couldn't be written mustn't look like a success.
 if [ -w /dev/full ]; then
