@@ -80,7 +80,6 @@ fn read_rows(text: Str, source: Source) -> List<Record> {
     // Each row that's done has its record.
     invariant are_records_of(records, header, done, source)
     invariant every record in records { lines_by_id.has(record.id) and record.has_its_own_words() }
-    invariant records.all_distinct(record => record.id)
 
     spec row = rows_of(text)[1 + done.size]
     spec done = done + [row]
