@@ -1,5 +1,5 @@
-// Reads the layout that the synonyms and the nearby places share: a group on each line, with
-// commas between its entries.
+// Reads the layout that the clerk's lists share: entries with commas between them. For synonyms and
+// nearby places, each line is a group of two or more.
 import csv
 import unicode
 import ./problem { Problem }
@@ -11,33 +11,41 @@ pub fn read(text: Str) -> List<Group> {
   var groups = List<Group>()
   for index, content in text.lines() {
     line = index + 1
-
-    if is_comment(content) {
-      // A file whose lines end in CR alone is all one line here, and mustn't pass for a comment.
-      if content.trim().has('\r') {
-        fail Problem { line, message: "a CR isn't followed by an LF" }
-      }
-
-      continue
-    }
-
-    rows = csv.rows(content, ',') catch e { fail Problem.from_csv(e, line) }
-
-    // A spreadsheet pads its short rows with empty cells.
-    entries = rows.flatten().filter(cell => not cell.is_blank()).map(cell => words.split(cell))
+    entries = entries_on(content, line)
     if entries.is_empty() { continue }
     if entries.size == 1 {
       fail Problem { line, message: "expected two or more entries, with commas between them" }
     }
 
-    if entries.any(entry => entry.is_empty()) {
-      fail Problem { line, message: "an entry has no letters or digits" }
-    }
+    for entry in entries { check_has_words(entry, line) }
 
     groups.push(Group { line, entries })
   }
 
   groups
+}
+
+// Returns the words of each entry on one line of a list. A comment or a blank line has no entries.
+pub fn entries_on(content: Str, line: Int) -> List<List<Word>> {
+  if is_comment(content) {
+    // A file whose lines end in CR alone is all one line here, and mustn't pass for a comment.
+    if content.trim().has('\r') {
+      fail Problem { line, message: "a CR isn't followed by an LF" }
+    }
+
+    return []
+  }
+
+  rows = csv.rows(content, ',') catch e { fail Problem.from_csv(e, line) }
+
+  // A spreadsheet pads its short rows with empty cells.
+  rows.flatten().filter(cell => not cell.is_blank()).map(cell => words.split(cell))
+}
+
+pub fn check_has_words(entry: [Word], line: Int) {
+  if entry.is_empty() {
+    fail Problem { line, message: "an entry has no letters or digits" }
+  }
 }
 
 // A comment needs its space, since a line may begin with a place such as "#12 bus". What the clerk
