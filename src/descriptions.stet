@@ -1,7 +1,7 @@
 // Compares descriptions by the meanings of their words. No spelling reaches this module from a
 // record, so it can't treat a word differently from its synonym.
 import ./synonyms { Synonyms }
-import ./words
+import ./words { Word }
 
 pub const max_points = 60
 pub type Points = Int where 0 <= it <= max_points
@@ -27,9 +27,18 @@ const details = "big cotton dark denim large leather little long medium metal ne
 // The kinds of the meanings that aren't things.
 pub type Kinds { by_meaning: Map<Text, Kind> }
 
-// A synonym of a color or a detail is one too. A filler that the clerk has listed isn't ignored,
-// since that would hide its whole group.
-pub fn Kinds.new(synonyms: Synonyms) -> Kinds {
+// An ignored word is a filler, whatever it would have been. So are its synonyms, or swapping it for
+// one could change a ranking.
+pub fn Kinds.new(synonyms: Synonyms, ignored: [Word]) -> Kinds {
+  var kinds = Kinds.usual(synonyms)
+  for word in ignored { kinds.by_meaning[synonyms.meaning(word.stem)] = :filler }
+
+  kinds
+}
+
+// A synonym of a color or a detail is one too. A filler that the clerk has listed as a synonym
+// counts, since leaving it out would hide its whole group.
+fn Kinds.usual(synonyms: Synonyms) -> Kinds {
   var by_meaning = Map<Text, Kind>()
   for word in words.split(fillers) {
     if not synonyms.is_listed(word.stem) { by_meaning[word.stem] = :filler }

@@ -2,7 +2,7 @@ import ./synonyms
 
 fn terms_of(text: Str, listed: Str = "") -> List<Term> {
   known = synonyms.read(listed)
-  Kinds.new(known).terms(known.meanings_of(words.split(text)))
+  Kinds.new(known, []).terms(known.meanings_of(words.split(text)))
 }
 
 fn points_for(lost: Str, found: Str, listed: Str = "") -> Int {

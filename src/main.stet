@@ -1,9 +1,10 @@
-// lostmatch --found FILE --claims FILE [--synonyms FILE] [--nearby FILE] [--decisions FILE]
-//   [--margin N] [--top N]
+// lostmatch --found FILE --claims FILE [--synonyms FILE] [--nearby FILE] [--ignore FILE]
+//   [--decisions FILE] [--margin N] [--top N]
 import cli
 import io
 import system
 import ./decisions
+import ./ignore_list
 import ./office { Margin }
 import ./places
 import ./problem { Problem }
@@ -17,6 +18,7 @@ data Options {
   claims: cli.File,      // CSV with the columns id, description, place and lost_on
   synonyms: cli.File?,   // on each line, words that mean the same, with commas between
   nearby: cli.File?,     // on each line, places that are near one another, with commas between
+  ignore: cli.File?,     // words to leave out of every description, with commas between
   decisions: cli.File?,  // CSV with the columns claim, item and decision
   margin: Margin = 10,   // scores within this many points, out of 100, are a near tie
   top: Top = 3,          // how many items to list for each claim
@@ -50,6 +52,7 @@ fn run(options: Options) {
     io.read_text never failed
       and places.read never failed
       and synonyms.read never failed
+      and ignore_list.read never failed
       and records.read never failed
       and decisions.read never failed
   }
@@ -76,11 +79,12 @@ fn run(options: Options) {
 
   known = load(options.synonyms, text => synonyms.read(text))
   nearby = load(options.nearby, text => places.read(text, known))
+  ignored = load(options.ignore, text => ignore_list.read(text))
   items = load(options.found, text => records.read(text, :items))
   claims = load(options.claims, text => records.read(text, :claims))
   decided = options.decisions.map(file => load(file, text => decisions.read(text, claims, items)))
 
-  inputs = Inputs { claims, items, synonyms: known, nearby, decisions: decided }
+  inputs = Inputs { claims, items, synonyms: known, ignored, nearby, decisions: decided }
   io.with_stdout(add => report.write(inputs, options.margin, options.top, add)) catch e {
     fail Failure.write_failed("the report is incomplete: {e}")
   }

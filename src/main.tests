@@ -12,6 +12,7 @@ const claims_file = "id,description,place,lost_on\nC1,backpack,Hall,2027-01-04\n
 const records_only = "--found found --claims claims"
 const all_files = "{records_only} --synonyms synonyms --nearby nearby"
 const with_decisions = "{all_files} --decisions decisions"
+const every_file = "{with_decisions} --ignore ignore"
 
 fn with_tool(scene: fn()) {
   scenarios.run(main, autostart: false, () => {
@@ -19,6 +20,7 @@ fn with_tool(scene: fn()) {
     write_file("claims", claims_file)
     write_file("synonyms", "backpack, knapsack\n")
     write_file("nearby", "Hall, Cafe\n")
+    write_file("ignore", "")
     write_file("decisions", "claim,item,decision\n")
     scene()
   })
@@ -57,13 +59,19 @@ test "a mistake in any file gives its name and line, and no report" with scenari
     ("claims", claims_file + ",hat,,2027-01-04", "line 3: the id is blank"),
     ("synonyms", "tee, t-shirt", "line 1: a synonym has to be one word, not \"t shirt\""),
     ("nearby", "\nHall", "line 2: expected two or more entries, with commas between them"),
+    (
+      "ignore",
+      "think\n\nleft, this morning\n",
+      "line 3: an entry has to be one word, not \"this morning\"",
+    ),
+    ("ignore", "left, ???", "line 1: an entry has no letters or digits"),
     ("decisions", "", "line 1: there's no column named claim"),
     ("decisions", "claim,item,decision\nC1,f2,returned", "line 2: no item has the id f2"),
   )
 
   with_tool(() => {
     write_file(file, text)
-    expect run_command(with_decisions)
+    expect run_command(every_file)
       == CommandResult { exit_code: 1, stderr: "lostmatch: {file}: {message}\n" }
   })
 }
@@ -93,7 +101,7 @@ test "a mistyped year in either file is a mistake" with scenarios {
 
 test "a missing file or a wrong option exits with 2" with scenarios {
   with_tool(() => {
-    expect run_command("{records_only} {each("--nearby", "--decisions")} x")
+    expect run_command("{records_only} {each("--nearby", "--ignore", "--decisions")} x")
       == CommandResult { exit_code: 2, stderr: "lostmatch: x: no such file or folder\n" }
     expect run_command("{records_only} --margin 101") == CommandResult {
       exit_code: 2,
@@ -103,9 +111,9 @@ test "a missing file or a wrong option exits with 2" with scenarios {
 }
 
 test "a second file for one option isn't used in place of the first" with scenarios {
-  file = each("found", "claims", "synonyms", "nearby", "decisions")
+  file = each("found", "claims", "synonyms", "nearby", "ignore", "decisions")
   with_tool(() => {
-    expect run_command("{with_decisions} --{file} {file}") == CommandResult {
+    expect run_command("{every_file} --{file} {file}") == CommandResult {
       exit_code: 2,
       stderr: "lostmatch: --{file} was given twice (see --help)\n",
     }
@@ -113,10 +121,10 @@ test "a second file for one option isn't used in place of the first" with scenar
 }
 
 test "a file that isn't UTF-8 stops the run" with scenarios {
-  file = each("found", "claims", "synonyms", "nearby", "decisions")
+  file = each("found", "claims", "synonyms", "nearby", "ignore", "decisions")
   with_tool(() => {
     write_file(file, [u8('c'), 'a', 'f', 0xe9])
-    expect run_command(with_decisions)
+    expect run_command(every_file)
       == CommandResult { exit_code: 2, stderr: "lostmatch: {file}: it isn't UTF-8 text\n" }
   })
 }
@@ -166,6 +174,36 @@ test "plurals count in places and in both lists, but glasses aren't a glass" wit
     write_file("synonyms", "pass, permit\ndresses, gown\n")
     write_file("nearby", "Hall, Buses\n")
     expect run_command(all_files) == CommandResult { stdout }
+  })
+}
+
+test "the words in --ignore's file are taken out of claims and items" with scenarios {
+  found = """
+    id,description,place,found_on
+    F1,Black wallet,Platform 1,2027-01-04
+    F2,Umbrella left on train,Platform 1,2027-01-04
+    """
+  claims = """
+    id,description,place,lost_on
+    C1,I think I left my black wallet on the train this morning,Platform 1,2027-01-04
+    """
+  stdout = """
+    Claim C1: I think I left my black wallet on the train this morning (lost 2027-01-04 at Platform 1)
+      MATCH: F1
+      1. F1, score 100: Black wallet
+           description 60: both say black, wallet
+           place 25: found at Platform 1, the same place
+           date 15: found 2027-01-04, the same day
+
+    1 claim: 1 matched, 0 held for review, 0 with no match
+
+    """
+
+  with_tool(() => {
+    write_file("found", found)
+    write_file("claims", claims)
+    write_file("ignore", "# Chatter\nthink, left, train\nmorning\n")
+    expect run_command("{records_only} --ignore ignore") == CommandResult { stdout }
   })
 }
 

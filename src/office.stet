@@ -23,17 +23,18 @@ pub fn Office.new(
   claims: [Record],
   items: [Record],
   synonyms: Synonyms,
+  ignored: [Word],
   take nearby: Nearby,
   decisions: [Decision],
   margin: Margin,
 ) -> Office {
   // Every record keeps its position, its date and its words, and the two files don't change sides.
-  claim are_facts_of(result.claims, claims, synonyms)
-    and are_facts_of(result.items, items, synonyms)
+  claim are_facts_of(result.claims, claims, synonyms, ignored)
+    and are_facts_of(result.items, items, synonyms, ignored)
   claim result.margin == margin and identical(result.nearby, old nearby)
   claim identical(result.decided, Decided.of(decisions))
 
-  kinds = Kinds.new(synonyms)
+  kinds = Kinds.new(synonyms, ignored)
   Office {
     claims: claims.map(record => Facts.of(record, synonyms, kinds)),
     items: items.map(record => Facts.of(record, synonyms, kinds)),
@@ -43,7 +44,12 @@ pub fn Office.new(
   }
 }
 
-spec fn are_facts_of(facts: [Facts], records: [Record], synonyms: Synonyms) -> Bool {
+spec fn are_facts_of(
+  facts: [Facts],
+  records: [Record],
+  synonyms: Synonyms,
+  ignored: [Word],
+) -> Bool {
   facts.size == records.size and every at, record in records {
     facts[at].date == record.date
       and (if nobody_knows(record.place_words, synonyms) {
@@ -52,7 +58,7 @@ spec fn are_facts_of(facts: [Facts], records: [Record], synonyms: Synonyms) -> B
         facts[at].place == synonyms.meanings_of(record.place_words)
       })
       and facts[at].terms
-        == Kinds.new(synonyms).terms(synonyms.meanings_of(record.description_words))
+        == Kinds.new(synonyms, ignored).terms(synonyms.meanings_of(record.description_words))
   }
 }
 
@@ -270,6 +276,7 @@ pub proof fn only_what_is_left_is_ranked(
   claims: [Record],
   items: [Record],
   synonyms: Synonyms,
+  ignored: [Word],
   nearby: Nearby,
   decisions: [Decision],
   margin: Margin,
@@ -277,7 +284,7 @@ pub proof fn only_what_is_left_is_ranked(
 ) {
   require at < claims.size and not decided.closes(decisions, at)
 
-  spec office = Office.new(claims, items, synonyms, nearby, decisions, margin)
+  spec office = Office.new(claims, items, synonyms, ignored, nearby, decisions, margin)
 
   // I'm never offered what has gone, what I've rejected, or what was found before I lost mine.
   claim every offer in office.decide(at).candidates {
@@ -301,6 +308,7 @@ pub proof fn rejecting_changes_no_other_ranking(
   claims: [Record],
   items: [Record],
   synonyms: Synonyms,
+  ignored: [Word],
   nearby: Nearby,
   before: [Decision],
   after: [Decision],
@@ -312,8 +320,8 @@ pub proof fn rejecting_changes_no_other_ranking(
   require every decision in before { after.has(decision) or is_rejection_by(decision, rejecter) }
   require every decision in after { before.has(decision) or is_rejection_by(decision, rejecter) }
 
-  spec first = Office.new(claims, items, synonyms, nearby, before, margin)
-  spec second = Office.new(claims, items, synonyms, nearby, after, margin)
+  spec first = Office.new(claims, items, synonyms, ignored, nearby, before, margin)
+  spec second = Office.new(claims, items, synonyms, ignored, nearby, after, margin)
   claim not decided.closes(after, at)
     and first.decide(at).candidates == second.decide(at).candidates
 
@@ -335,6 +343,7 @@ pub proof fn unknown_places_earn_nothing(
   claims: [Record],
   items: [Record],
   synonyms: Synonyms,
+  ignored: [Word],
   nearby: Nearby,
   decisions: [Decision],
   margin: Margin,
@@ -342,7 +351,7 @@ pub proof fn unknown_places_earn_nothing(
 ) {
   require at < claims.size and not decided.closes(decisions, at)
 
-  spec office = Office.new(claims, items, synonyms, nearby, decisions, margin)
+  spec office = Office.new(claims, items, synonyms, ignored, nearby, decisions, margin)
   claim every offer in office.decide(at).candidates {
     if nobody_knows(claims[at].place_words, synonyms)
         or nobody_knows(items[offer.item].place_words, synonyms) {

@@ -8,11 +8,13 @@ import ./places { Nearby }
 import ./ranking { Candidate, Score }
 import ./records { Record }
 import ./synonyms { Synonyms }
+import ./words { Word }
 
 pub data Inputs {
   claims: List<Record>,
   items: List<Record>,
   synonyms: Synonyms,
+  ignored: List<Word>,
   nearby: Nearby,
   decisions: List<Decision>?,  // none if the clerk named no file of them
 }
@@ -28,6 +30,7 @@ pub fn write<E>(inputs: Inputs, margin: Margin, top: Top, add: fn([u8]) fails E)
     inputs.claims,
     inputs.items,
     inputs.synonyms,
+    inputs.ignored,
     inputs.nearby,
     inputs.decisions else [],
     margin,

@@ -22,5 +22,5 @@ pub fn facts(description: Str, place: Str = "Hall", date: Str = "2027-01-01") ->
   }
 
   known = known_synonyms()
-  Facts.of(record, known, Kinds.new(known))
+  Facts.of(record, known, Kinds.new(known, []))
 }

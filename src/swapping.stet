@@ -17,6 +17,7 @@ pub proof fn swapping_changes_no_outcome(
   items: [Record],
   swapped_items: [Record],
   synonyms: Synonyms,
+  ignored: [Word],
   nearby: Nearby,
   decisions: [Decision],
   margin: Margin,
@@ -26,11 +27,12 @@ pub proof fn swapping_changes_no_outcome(
   require records_agree(items, swapped_items, synonyms)
   require at < claims.size and not decided.closes(decisions, at)
 
-  claim Office.new(claims, items, synonyms, nearby, decisions, margin).decide(at)
-    == Office.new(swapped_claims, swapped_items, synonyms, nearby, decisions, margin).decide(at)
+  claim Office.new(claims, items, synonyms, ignored, nearby, decisions, margin).decide(at)
+    == Office.new(swapped_claims, swapped_items, synonyms, ignored, nearby, decisions, margin)
+      .decide(at)
 
-  same_facts(claims, swapped_claims, synonyms, Kinds.new(synonyms))
-  same_facts(items, swapped_items, synonyms, Kinds.new(synonyms))
+  same_facts(claims, swapped_claims, synonyms, Kinds.new(synonyms, ignored))
+  same_facts(items, swapped_items, synonyms, Kinds.new(synonyms, ignored))
 }
 
 // The same holds of the descriptions and places as they're typed in the two files.
@@ -40,6 +42,7 @@ pub proof fn retyping_changes_no_outcome(
   items: [Record],
   retyped_items: [Record],
   synonyms: Synonyms,
+  ignored: [Word],
   nearby: Nearby,
   decisions: [Decision],
   margin: Margin,
@@ -49,15 +52,16 @@ pub proof fn retyping_changes_no_outcome(
   require cells_agree(items, retyped_items, synonyms)
   require at < claims.size and not decided.closes(decisions, at)
 
-  claim Office.new(claims, items, synonyms, nearby, decisions, margin).decide(at)
-    == Office.new(retyped_claims, retyped_items, synonyms, nearby, decisions, margin).decide(at)
+  claim Office.new(claims, items, synonyms, ignored, nearby, decisions, margin).decide(at)
+    == Office.new(retyped_claims, retyped_items, synonyms, ignored, nearby, decisions, margin)
+      .decide(at)
 
   retyped_records_agree(claims, retyped_claims, synonyms)
 
   // Once both files' words agree, the proof above applies.
   retyped_records_agree(items, retyped_items, synonyms)
   swapping_changes_no_outcome(
-    claims, retyped_claims, items, retyped_items, synonyms, nearby, decisions, margin, at,
+    claims, retyped_claims, items, retyped_items, synonyms, ignored, nearby, decisions, margin, at,
   )
 }
 
