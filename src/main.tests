@@ -227,20 +227,24 @@ fn compare_with_model(
   margin: Margin,
   tops: [Int],
   drawn: List<Ruling>? = none,
+  to_ignore: List<Word>? = none,
 ) {
   rulings = drawn.map(each => model.allowed(each, claims, items))
-  files = if rulings is none { all_files } else { with_decisions }
+  ignored = to_ignore else []
+  var files = Text(if rulings is none { all_files } else { with_decisions })
+  if to_ignore is not none { files.add(" --ignore ignore") }
   with_tool(() => {
-    write_file("claims", "id,description,place,lost_on\n{clerk.rows(claims, "C")}")
-    write_file("found", "id,description,place,found_on\n{clerk.rows(items, "F")}")
+    write_file("claims", "id,description,place,lost_on\n{clerk.rows(claims, "C", ignored)}")
+    write_file("found", "id,description,place,found_on\n{clerk.rows(items, "F", ignored)}")
     write_file("synonyms", clerk.synonyms_file())
     write_file("nearby", clerk.nearby_file())
+    write_file("ignore", clerk.ignore_file(ignored))
     if rulings is some(given) { write_file("decisions", clerk.decisions_file(given)) }
     for top in tops {
       run = run_command("{files} --margin {margin} --top {top}")
       expect run.exit_code == 0
       expect outline_of(run.stdout)
-        == model.outline(claims, items, clerk.lists, rulings, margin, top)
+        == model.outline(claims, items, clerk.lists, ignored, rulings, margin, top)
     }
   })
 }
@@ -258,6 +262,22 @@ test "the report agrees with a plain model, whatever the lists and however the w
   clerk = Typist.new(own_lists else model.usual_lists(), season, seed)
   compare_with_model(claims, items, clerk, margin, [items.size + 1, Int(few) % 3 + 1])
   compare_with_model(claims, items, clerk, margin, [Int(few) % 3 + 1], rulings)
+}
+
+// A longer list would leave little of the model's vocabulary.
+type FewWords = List<Word> where it.size <= 6
+
+test "the report agrees with a plain model on ignored words, wherever they're added" (
+  claims: List<Entry>,
+  items: List<Entry>,
+  own_lists: Lists?,
+  ignored: FewWords,
+  margin: Margin,
+  seed: u64,
+  rulings: List<Ruling>?,
+) with scenarios {
+  clerk = Typist.new(own_lists else model.usual_lists(), :new_year, seed)
+  compare_with_model(claims, items, clerk, margin, [items.size + 1], rulings, ignored)
 }
 
 // A record of an office that has only hats, so that they tie and are contested.
@@ -327,4 +347,11 @@ test "the report agrees with a plain model on every pair of places" with scenari
 
   entries = Place.all.map(place => Entry { first: :gown, rest: [], place, day: 0 })
   compare_with_model(entries, entries, Typist.new(lists, :new_year, 0), 10, [entries.size])
+}
+
+test "the report agrees with a plain model when a word of any place is ignored" with scenarios {
+  ignored = each(Word.hall, :bistro, :campus, :the, :unknown, :n, :a)
+  entries = Place.all.map(place => Entry { first: :gown, rest: [], place, day: 0 })
+  clerk = Typist.new(model.usual_lists(), :new_year, 0)
+  compare_with_model(entries, entries, clerk, 10, [entries.size], to_ignore: [ignored])
 }

@@ -60,7 +60,7 @@ pub table words_of(place: Place) -> List<Word> {
   :blank        => []
 }
 
-// The lines of the clerk's two lists.
+// The lines of the clerk's lists of synonyms and nearby places.
 pub data Lists { synonyms: SynonymLines, nearby: NearbyLines }
 
 type SynonymLines = List<SynonymLine> where it.size <= 8
@@ -112,10 +112,12 @@ data Thought {
   day: Day,
 }
 
-fn Lists.thought(self, entry: Entry) -> Thought {
+fn Lists.thought(self, entry: Entry, ignored: [Word]) -> Thought {
   var things = Set<Word>(), colors = Set<Word>(), details = Set<Word>()
   for word in entry.words() {
     group = @group_of(word)
+    if group.any(each => ignored.has(each)) { continue }
+
     if group.any(each => each.kind == :color) {
       colors.add(group[0])
     } else if group.any(each => each.kind == :detail) {
@@ -219,13 +221,14 @@ pub fn outline(
   claims: [Entry],
   items: [Entry],
   lists: Lists,
+  ignored: [Word],
   rulings: List<Ruling>?,
   margin: Int,
   top: Int,
 ) -> List<Text> {
   office = Office {
-    claims: claims.map(entry => lists.thought(entry)),
-    items: items.map(entry => lists.thought(entry)),
+    claims: claims.map(entry => lists.thought(entry, ignored)),
+    items: items.map(entry => lists.thought(entry, ignored)),
     nearby: lists.nearby.map(line => line.map(place => lists.name_of(place))),
     rulings: rulings else [],
     margin,

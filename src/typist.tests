@@ -22,10 +22,16 @@ pub fn Typist.new(take lists: Lists, season: Season, seed: u64) -> Typist {
   Typist { lists, first_day, rng: random.new(seed) }
 }
 
-pub fn Typist.rows(edit self, entries: [Entry], id_prefix: Str) -> Text {
+// Any of the `ignored` words may be added to a description, anywhere in it.
+pub fn Typist.rows(edit self, entries: [Entry], id_prefix: Str, ignored: [Word]) -> Text {
   var text = ""
   for at, entry in entries {
-    description = @cell(entry.words())
+    var words = entry.words()
+    for word in ignored {
+      if @rng.below(2) == 0 { words.insert(@rng.below(words.size + 1), word) }
+    }
+
+    description = @cell(words)
     place = @cell(model.words_of(entry.place))
     date = @first_day.plus_days(entry.day) else panic("a season has room for every day")
     text.add("{id_prefix}{at},{description},{place},{date}\n")
@@ -42,6 +48,11 @@ pub fn Typist.synonyms_file(edit self) -> Text {
 pub fn Typist.nearby_file(edit self) -> Text {
   lines = copy @lists.nearby
   lines.map(line => line.map(place => @cell(model.words_of(place))).join(",")).join("\r\n")
+}
+
+pub fn Typist.ignore_file(edit self, ignored: [Word]) -> Text {
+  ends = [", ", ",,", "\n", "\r\n\r\n", "\n# hat, red\n"]
+  ignored.map(word => @spelling(word) + ends[@rng.below(ends.size)]).join("")
 }
 
 // The rows may come in any order.
