@@ -30,10 +30,24 @@ pub type Kinds { by_meaning: Map<Text, Kind> }
 // An ignored word is a filler, whatever it would have been. So are its synonyms, or swapping it for
 // one could change a ranking.
 pub fn Kinds.new(synonyms: Synonyms, ignored: [Word]) -> Kinds {
+  // Every other word keeps its kind.
+  claim every meaning: Text {
+    result.kind_of(meaning)
+      == if is_ignored(meaning, synonyms, ignored) {
+        :filler
+      } else {
+        Kinds.usual(synonyms).kind_of(meaning)
+      }
+  }
+
   var kinds = Kinds.usual(synonyms)
   for word in ignored { kinds.by_meaning[synonyms.meaning(word.stem)] = :filler }
 
   kinds
+}
+
+pub spec fn is_ignored(meaning: Str, synonyms: Synonyms, ignored: [Word]) -> Bool {
+  any word in ignored { synonyms.meaning(word.stem) == meaning }
 }
 
 // A synonym of a color or a detail is one too. A filler that the clerk has listed as a synonym
@@ -50,6 +64,8 @@ fn Kinds.usual(synonyms: Synonyms) -> Kinds {
   Kinds { by_meaning }
 }
 
+pub fn Kinds.kind_of(self, meaning: Str) -> Kind { @by_meaning.get(meaning) else :thing }
+
 pub data Term { meaning: Text, kind: Kind }
 
 // Leaves out fillers and repeats.
@@ -64,10 +80,18 @@ pub fn Kinds.terms(self, meanings: [Text]) -> List<Term> {
     meanings.has(term.meaning) and term.kind == (@by_meaning.get(term.meaning) else :thing)
   }
 
-  Set.of(meanings)
+  // Just the fillers are left out.
+  claim every meaning in meanings {
+    (@kind_of(meaning) != :filler) == any term in result { term.meaning == meaning }
+  }
+
+  Set.of(@without_fillers(meanings))
     .keys()
-    .map(meaning => Term { meaning, kind: @by_meaning.get(meaning) else :thing })
-    .filter(term => term.kind != :filler)
+    .map(meaning => Term { meaning, kind: @kind_of(meaning) })
+}
+
+pub fn Kinds.without_fillers(self, meanings: [Text]) -> List<Text> {
+  meanings.filter(meaning => @kind_of(meaning) != :filler)
 }
 
 pub fn names_a_thing(terms: [Term]) -> Bool { terms.any(term => term.kind == :thing) }

@@ -75,6 +75,11 @@ fn run(options: Options) {
     }
   }
 
+  // It has all the words to ignore that were read.
+  claim before report.write(inputs, _, _, _) {
+    any ignore_list.read(_) returned read { read == inputs.ignored }
+  }
+
   claim if succeeds { report.write returned _ }
 
   known = load(options.synonyms, text => synonyms.read(text))
