@@ -22,7 +22,7 @@ with 0 after a report, 1 for a mistake in a file, 2 for a wrong option or a file
 and 3 if the report couldn't be written.
 
 ## The files
-They're all UTF-8, and example/ has one of each. The last three are optional.
+They're all UTF-8, and example/ has one of each. The last four are optional.
 
 | Option | Layout |
 |-|-|
@@ -30,11 +30,12 @@ They're all UTF-8, and example/ has one of each. The last three are optional.
 | `--claims` | CSV with the columns `id`, `description`, `place` and `lost_on` |
 | `--synonyms` | On each line, single words that mean the same, with commas between. Lines that share a word are joined. |
 | `--nearby` | On each line, places that are all near one another, with commas between. Lines aren't joined. |
+| `--ignore` | On each line, one or more single words, with commas between, as Ignored words says |
 | `--decisions` | CSV with the columns `claim`, `item` and `decision`, as Decisions says |
 
 Dates are YYYY-MM-DD, and one before 2000-01-01 or after 2099-12-31 is a mistake. They aren't compared
 with today's, so one in the future is accepted. A place may be blank, and other columns are ignored. In
-the two lists, a line that begins with `#` and a space is a comment.
+the three lists, a line that begins with `#` and a space is a comment.
 
 Case and accents make no difference to a word. Punctuation and most symbols separate words, as a space
 does, and are otherwise ignored. So "I.D." isn't "ID". An apostrophe, ' or ’, doesn't separate words.
@@ -48,7 +49,7 @@ is, so "n/a" counts, and with the synonyms `unknown, unsure`, so does "unsure". 
 "Unknown Pleasures bar", is a place.
 
 ## Plurals
-These plurals are the same word as their singulars, in descriptions, in places and in both lists.
+These plurals are the same word as their singulars, in descriptions, in places and in the lists.
 
 | The singular | Its plural | As in |
 |-|-|-|
@@ -71,7 +72,8 @@ they're listed as synonyms. A possessive is still its noun, so "PS4's" is "PS4".
 ## Scores
 An item is ranked for a claim if it was found on or after the day of the loss, and the descriptions
 share a *thing*: any word but a color, a detail ("small", "leather") or a filler ("the", "with").
-Those three lists are in src/descriptions.stet. Decisions can take an item out of a ranking.
+Those three lists are in src/descriptions.stet. Ignored words are taken out first, so they aren't
+things either. Decisions can take an item out of a ranking.
 
 | Part | Points, out of 100 |
 |-|-|
@@ -100,6 +102,34 @@ A found item that names no thing is never offered. If any haven't gone, a line a
 their ids in file order:
 
     Items that name no thing, and so are never offered: F1, F3
+
+## Ignored words
+People write their claims in sentences, and the chatter counts as things. With `--ignore`, the clerk
+lists the words that tell this office nothing about an object. They're taken out of every description,
+of claims and of found items, before those are compared. example/ignore.txt has these lines:
+
+    # Chatter
+    think, left, train
+    morning
+
+Without that list, the claim below is held for review, with "Umbrella left on train" at 68 and "Black
+wallet" at 65. With it, the umbrella isn't ranked:
+
+    Claim C1: I think I left my black wallet on the train this morning (lost 2027-01-04 at Platform 1)
+      MATCH: F1
+      1. F1, score 100: Black wallet
+           description 60: both say black, wallet
+           place 25: found at Platform 1, the same place
+           date 15: found 2027-01-04, the same day
+
+- Capitals, accents and plurals make no difference, so "train" covers "Trains". A listed word's synonyms
+  are ignored too, so that swapping one for another still changes no ranking.
+- Any word may be listed, even a color or a detail. An ignored color can't halve a score.
+- Descriptions are printed as they were typed, but the reasons don't mention ignored words.
+- A description that's left with no thing, or no words, is treated as any other that names no thing.
+- The list doesn't apply to places, so "Train shed" is still a different place from "Shed".
+- A word may be repeated, and the file may be empty. An entry of several words, such as "this morning"
+  or "t-shirt", is a mistake, and so is one with no word, such as "???".
 
 ## Decisions
 The clerk records what has been settled in a file, and names it with `--decisions` each morning. The
@@ -167,6 +197,8 @@ or a gone item. An item may be returned to a claim whose description it doesn't 
 - Plus, minus and the other symbols, apart from currency signs, only separate words. "Galaxy S21+" is
   matched to "Galaxy S21", and "Level -1" is the same place as "Level 1".
 - A lone A or I is a filler, so "Type A charger" is matched to "Type C charger".
+- An ignored word no longer tells two objects apart. With "train" ignored, "Train ticket" is matched to
+  "Bus ticket", and with "£" ignored, "£20 note" is matched to "€20 note".
 - A near tie is printed in full, however long. 1,000 claims for a black umbrella, with no place, against
   20,000 black umbrellas, can print 2 GB or more.
 
@@ -176,7 +208,7 @@ The proofs rely on the claims of Stet's own libraries, such as csv and unicode.
 **Reading the records** (src/records.stet, src/sheet.stet, src/main.stet)
 - Proved: if a file is accepted, each row that isn't blank has become one record, in order, with that
   row's id, description, place and date. No two have the same id, and every date is in the years 2000
-  to 2099. The report is given all of those records, and isn't begun if any of the five files couldn't
+  to 2099. The report is given all of those records, and isn't begun if any of the six files couldn't
   be read or was refused.
 - Only tested: that a good file is accepted, which mistake and line a bad one is refused for, that each
   option's file is the one used, and that every word of a description or a place is found.
@@ -227,8 +259,20 @@ The proofs rely on the claims of Stet's own libraries, such as csv and unicode.
   descriptions and places as they're typed, wherever the swapped words stand between spaces or ASCII
   punctuation other than an apostrophe or $. It also holds for the list of nearby places, once that's
   been split into words.
-- Only tested: splitting the two lists into entries, that case and accents are dropped, that other
+- Only tested: splitting the lists into entries, that case and accents are dropped, that other
   punctuation, such as a long dash, ends a word, and that a currency sign is a word of its own.
+
+**Ignored words** (src/ignore_list.stet, src/descriptions.stet, src/ignoring.stet, src/main.stet)
+- Proved: if the list is accepted, each entry is one word, and the report is given those words and no
+  others. They and their synonyms are left out of every description that's compared, and every other
+  word counts as it did.
+- Proved: adding ignored words to descriptions, anywhere among their other words, changes no ranking,
+  score or verdict. That holds once the descriptions have been split into words, which is only tested.
+- Proved: an item that's ranked for a claim under two different lists, even if one is empty, earns the
+  same points for its place and its date under both.
+- Only tested: splitting a line into entries, that a good list is accepted, which mistake and line a bad
+  one is refused for, that the report passes the list on unchanged, and that it prints descriptions as
+  they were typed and no ignored word in the reasons.
 
 **Plurals** (src/plurals.stet)
 - Proved: each plural in the table above is the same word as its singular, for words with no
@@ -240,10 +284,10 @@ The proofs rely on the claims of Stet's own libraries, such as csv and unicode.
 - Only tested: which look-alikes are listed, and that about 250 common belongings are all different
   things. The table itself can link unrelated words, as Plurals says.
 
-The whole command is also compared with a plain model. The records, both lists, the dates, the
+The whole command is also compared with a plain model. The records, the three lists, the dates, the
 decisions, the margin and `--top` are generated, and the words are typed with synonyms, plurals, accents
-and punctuation.
+and punctuation, and with ignored words among them.
 
 Every claim is compared with every item. 1,000 claims against 20,000 items take from half a second to
 3 seconds if the descriptions are a few words long, and about 20 seconds if each claim has 50 words.
-A million decisions add about 2 seconds.
+A million decisions add about 2 seconds, and a million words to ignore about 1.

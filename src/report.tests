@@ -804,3 +804,12 @@ test "ignoring a word ignores its synonyms, even a filler's or a color's" {
   expect printed.lines()[1..4]
     == ["  MATCH: F1", "  1. F1, score 100: hat", "       description 60: both say hat"]
 }
+
+test "an ignored word no longer tells two objects apart" {
+  (lost, found, word) = each(("Train ticket", "Bus ticket", "train"), ("£20 note", "€20 note", "£"))
+  claims = ["C1,{lost},Hall,2027-01-04"]
+  items = ["F1,{found},Hall,2027-01-04"]
+  expect report_on(claims, items).lines()[1]
+    == "  REVIEW: the best item, F1, may be a different thing"
+  expect report_on(claims, items, ignored: word).lines()[1] == "  MATCH: F1"
+}

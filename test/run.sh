@@ -21,6 +21,9 @@ END
 # F2 fits the first claim best, but was found two days before the loss.
 if grep F2 report; then exit 1; fi
 
+# None of the example's descriptions has any of its chatter.
+run_example --ignore "$example/ignore.txt" | cmp report -
+
 run_example --decisions "$example/decisions.csv" > report
 grep -E '^(  [A-Z]|[0-9]|Decided)' report > verdicts
 diff - verdicts <<END

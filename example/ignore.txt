@@ -1,0 +1,3 @@
+# Chatter
+think, left, train
+morning
