@@ -203,24 +203,32 @@ or a gone item. An item may be returned to a claim whose description it doesn't 
   20,000 black umbrellas, can print 2 GB or more.
 
 ## What's proved, and what's tested
-The proofs rely on the claims of Stet's own libraries, such as csv and unicode.
+The proofs rely on the claims of Stet's own libraries, such as csv and unicode. These gaps apply to
+several of the rules below:
+- **Finding the words is only tested.** That covers splitting a list into entries and text into words,
+  dropping case and accents, and making each currency sign a word.
+- **The proofs count some different words as one.** An apostrophe inside a word is dropped, so "I'd" is
+  "ID", and the plural rules make "SOS" the same as "so". Such words match each other, and ignoring one
+  ignores both. REVIEWS.md lists the apostrophe as a bug.
+- **Some steps between the files and the ranking are only tested:** that each option's file is the one
+  used, that the report is given the synonyms and nearby places, and that it passes all its inputs on
+  unchanged.
+- **That a good file is accepted is only tested.** So is which mistake and line a bad one is refused for.
+- **The proofs take a row to be what CSV says it is.** Two stray quotes, such as ditto marks, make one
+  cell of all that's between them. It's only tested that this is refused when the rows are otherwise good.
+  If one of the two rows has another mistake, such as a bad date, they and all the rows between them can
+  be read as one row, with no warning.
 
 **Reading the records** (src/records.stet, src/sheet.stet, src/main.stet)
 - Proved: if a file is accepted, each row that isn't blank has become one record, in order, with that
   row's id, description, place and date. No two have the same id, and every date is in the years 2000
   to 2099. The report is given all of those records, and isn't begun if any of the six files couldn't
   be read or was refused.
-- Only tested: that a good file is accepted, which mistake and line a bad one is refused for, that each
-  option's file is the one used, and that every word of a description or a place is found.
-- The proof takes a row to be what CSV says it is. That two stray quotes can't join two good rows into
-  one is only tested. They still can if one of the rows also has a bad date or too few cells.
 
 **Reading the decisions** (src/decisions.stet, src/main.stet)
 - Proved: if the file is accepted, each row that isn't blank has become one decision, of that row's
   kind and about the claim and item with its ids. No two of them clash, and no item is returned that was
   found before the loss. The report is given all of them.
-- Only tested: that a good file is accepted, which mistake and line a bad one is refused for, and that
-  two stray quotes can't join two good rows into one. They still can if one of the rows is also bad.
 
 **Rankings and verdicts** (src/ranking.stet, src/decided.stet, src/office.stet)
 - Proved: no item is ranked that was found before the day of the loss, has gone, or was rejected for
@@ -237,42 +245,39 @@ The proofs rely on the claims of Stet's own libraries, such as csv and unicode.
   are just the other open claims that haven't rejected it, and score it higher or within the margin,
   each once.
 - Proved: no item is matched to two claims in one run, whatever has been decided.
-- Proved: the lists of open claims and of a claim's rejected items are exact, and in file order. The
-  item that's chosen for a warning, if any, is the one that Decisions describes.
+- Proved: the lists of open claims and of a claim's rejected items are exact, and in file order. An item
+  is chosen for `Already gone` just when Decisions says, and it's the one described there.
 - Proved: an item earns no points for its place if that or the claim's is blank, "unknown" or "N/A",
   or has synonyms in place of those words.
 - Only tested: the other points that each part earns, which places are near, and which words are
-  colors, details or fillers. That every other word is a thing is proved.
+  colors, details or fillers. That every other word is a thing, unless it's ignored, is proved.
 
 **The report** (src/report.stet)
 - Proved: a claim gets a line for each of its top items, in order, and for every other item within the
   margin of the best. Only a match is called MATCH, and it names the best item.
-- Only tested: that the report passes the records, the decisions and the margin on unchanged, that it
-  prints every open claim, and that an item's line shows that item and its score. So are the rest of
-  the wording, the reasons, the summary, the printing of the items that name no thing, and the
-  `Rejected`, `Already gone` and `Decided` lines.
+- Only tested: that every open claim is printed, and that an item's line shows that item and its score.
+  So are the rest of the wording, the reasons, the summary, the printing of the items that name no
+  thing, and the `Rejected`, `Already gone` and `Decided` lines.
 
 **Synonyms** (src/synonyms.stet, src/swapping.stet)
-- Proved: the words on a line of the list get one meaning, and joining the lines never gives one
-  meaning to words that no chain of lines links.
+- Proved: the words on a line of the list get one meaning.
+- Words get one meaning only if a chain of lines links them. That's proved of the step that joins the
+  lines. That the step is given just the file's lines is only tested.
 - Proved: swapping words of one meaning changes no ranking, score or verdict. That holds for the
   descriptions and places as they're typed, wherever the swapped words stand between spaces or ASCII
-  punctuation other than an apostrophe or $. It also holds for the list of nearby places, once that's
-  been split into words.
-- Only tested: splitting the lists into entries, that case and accents are dropped, that other
-  punctuation, such as a long dash, ends a word, and that a currency sign is a word of its own.
+  punctuation other than an apostrophe or $. It also holds for the words in the list of nearby places.
+- Only tested: a swap beside other punctuation, such as a long dash.
 
 **Ignored words** (src/ignore_list.stet, src/descriptions.stet, src/ignoring.stet, src/main.stet)
 - Proved: if the list is accepted, each entry is one word, and the report is given those words and no
   others. They and their synonyms are left out of every description that's compared, and every other
   word counts as it did.
 - Proved: adding ignored words to descriptions, anywhere among their other words, changes no ranking,
-  score or verdict. That holds once the descriptions have been split into words, which is only tested.
+  score or verdict.
 - Proved: an item that's ranked for a claim under two different lists, even if one is empty, earns the
   same points for its place and its date under both.
-- Only tested: splitting a line into entries, that a good list is accepted, which mistake and line a bad
-  one is refused for, that the report passes the list on unchanged, and that it prints descriptions as
-  they were typed and no ignored word in the reasons.
+- Only tested: that descriptions are printed as they were typed, and that the reasons mention no ignored
+  word.
 
 **Plurals** (src/plurals.stet)
 - Proved: each plural in the table above is the same word as its singular, for words with no
@@ -282,7 +287,7 @@ The proofs rely on the claims of Stet's own libraries, such as csv and unicode.
 - Proved: leaving aside possessives and apostrophes, two spellings are the same word only if a chain of
   the table's rows links them, as "hoodies" links "hoodie" and "hoody".
 - Only tested: which look-alikes are listed, and that about 250 common belongings are all different
-  things. The table itself can link unrelated words, as Plurals says.
+  things.
 
 The whole command is also compared with a plain model. The records, the three lists, the dates, the
 decisions, the margin and `--top` are generated, and the words are typed with synonyms, plurals, accents
