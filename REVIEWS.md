@@ -64,3 +64,68 @@ These follow README.md or NOTES.md, but could hurt someone. Each was seen.
   Clashing decisions, the limits of the options, a list from a pipe, and a full disk.
 - Size: 1,000 claims against 20,000 items took 1 to 9 seconds, and a million ignored words under 1. Synonym
   lines that share words slow down faster than they grow: 20,000 took 0.6 seconds, and 50,000 took 5.
+
+## 2027-01-06, a second review, of 2f80982
+One more bug was found. The code hasn't changed since the review above, so its two are still open. The
+examples have the same defaults.
+
+### Bug 3: four ditto marks can hide good rows, with no warning
+Every row of this found file has its id, its date and the right number of cells:
+
+    id,found_on,description,place,finder,shelf
+    F1,2027-01-04,Red hat,Hall,Jo,3
+    F2,2027-01-04,Blue scarf,",","
+    F3,2027-01-04,Black wallet,Hall,Al,4
+    F4,2027-01-04,Umbrella,Cafe,",5
+
+The run should stop at line 3, as it does if F2 has just its `finder` dittoed. Rule 6 in NOTES.md says that
+no record is silently left out, and README.md that rows joined by ditto marks are refused when they're
+otherwise good. This isn't the gap in the review above, which needs another mistake, such as a bad date.
+
+The program exits with 0, having left out F3 and F4, and F2's place. A claim for "Black wallet" at Hall gets
+NO MATCH, where it gets `MATCH: F3` with the marks written out. If a second such wallet is added as F5, it
+gets `MATCH: F5` in place of a near tie. Claims are lost from a claims file in the same way.
+
+So are decisions. Here the items are a hat, a scarf and a black wallet at Hall, and the claims are for a
+black wallet, C1 at Cafe and C2 at Hall:
+
+    claim,item,decision,date,clerk,note
+    ,F1,disposed,2027-01-05,Jo,Damp
+    ,F2,disposed,",","
+    C1,F3,returned,2027-01-06,",Signed for
+
+This should be refused too. The program says `0 returned`, and gives C2 `MATCH: F3`, the wallet that C1 has
+taken home, against rules 6 and 11.
+
+It was seen only in files with extra columns, which README.md allows, and with four or more marks.
+
+### For the owner to decide
+These follow README.md or NOTES.md, but could hurt someone, and aren't in the list above. Each was seen.
+- **A vague claim beats a detailed one.** With one "Black wallet" found, a claim for "wallet" gets MATCH at
+  88. A claim for "Black wallet with driving licence and bank cards" is held as a poor fit at 65, and the
+  match doesn't mention it.
+- **A name that looks like a color or a filler doesn't stop a match.** "Passport of Sarah Brown" is matched
+  to "Passport of Sarah Jones". "Passport of Nguyen Thi Lan" is matched to "Passport of Nguyen Van Lan",
+  with no "Thi" in the reasons, since the plural rules make it the same word as "this".
+- **Synonyms can do more than the clerk meant.** With `denim, jeans`, jeans are no longer a thing, so "Blue
+  Levi's jeans" are matched to "Blue Levi's jacket". With `train, coach`, "Train station" and "Coach
+  station" are the same place. With `N, North`, "North A" is an unknown place, like "N/A".
+- **Some comments are silently read as entries.** The nearby line `Platform 1, Platform 2 # over the bridge`
+  is accepted, but doesn't make the platforms near, which turned a near tie into a match. And
+  `#think, left, train`, with no space after the `#`, still ignores all three words.
+- **Disposing of one of two tied items leaves a match with no warning**, if the one that has gone scores
+  even a point less. With black wallets at 100 and 99, there's no `Already gone` line for the second.
+- **No loss is too old for a match.** A black wallet lost in 2021 is matched, at 85, to one found in 2027.
+- **One claimant's text can stop everyone's report.** A description that's only an emoji does. So does a
+  well-quoted one of two lines, "Black wallet, lost at the cafe, 2027-01-04" and "Has cards, cash".
+
+### What else was tried, and held
+- About 200,000 small files with ditto marks in rows that were otherwise good, in varied columns and orders
+  of columns. Those with just two marks, or just the four usual columns, were all refused. About 2,000 of
+  the rest weren't, which is bug 3.
+- Nearly every Unicode character inside a word, 144,760 in all. There was no panic, and capitals never made
+  a difference. No line break, escape or direction mark that was tried could forge a line of the report.
+- Dates in other formats, inch marks, line numbers after cells of several lines, and quoted places in the
+  nearby list. Latin-1 and UTF-16 files, links, broken links, a folder, and the report piped back in.
+- Size, with 1,000 claims against 20,000 items: 60,000 pairs of nearby places took 2 to 6 seconds. With about
+  10, 25 and 50 words added to every description on both sides, it took 14, 34 and 72 seconds.
