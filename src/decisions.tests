@@ -126,6 +126,16 @@ test "any three rows are read, or refused at the first that makes a mistake" {
   }
 }
 
+test "ditto marks can't hide that an item was returned" {
+  text = """
+    claim,item,decision,date,clerk,note
+    C2,,withdrawn,2027-01-05,Jo,Rang
+    ,F2,disposed,",","
+    C1,F1,returned,2027-01-06,",Signed for
+    """
+  expect read_sample(text) fails Problem { line: 3, .. }
+}
+
 // A file's lines as cells, with the header first. `turn` moves the columns around.
 fn sample_lines(turn: Int) -> List<List<Text>> {
   lines = ["claim,item,decision,notes", "C1,F1,rejected,", "C2,,Withdrawn,rang", ",F2,disposed,wet"]

@@ -108,6 +108,24 @@ test "ditto marks can't join two rows into one" {
   }
 }
 
+test "four ditto marks, or two and a bad date, can't hide good rows" {
+  four = """
+    id,found_on,description,place,finder,shelf
+    F1,2027-01-04,Red hat,Hall,Jo,3
+    F2,2027-01-04,Blue scarf,",","
+    F3,2027-01-04,Black wallet,Hall,Al,4
+    F4,2027-01-04,Umbrella,Cafe,",5
+    """
+  two = """
+    id,description,place,found_on,note
+    F1,hat,Hall,2027-01-04,"
+    F2,wallet,Hall,2027-01-04,
+    F3,hat,Hall,4 Jan,"
+    """
+  (text, start) = each((four, 3), (two, 2))
+  expect read(text, :items) fails Problem { line, .. } and line == start
+}
+
 test "a mistyped year can't hide in rows that ditto marks join" {
   rows = "F1,hat,\",0027-01-04\nF2,umbrella,\",2027-01-04\n"
   expect read(header + rows, :items) fails Problem { line: 2, .. }
