@@ -48,7 +48,13 @@ spec fn is_plain(reader: csv.Reader) -> Bool {
   reader.separator_byte() == ',' and not reader.is_exact()
 }
 
-pub spec fn rows_of(text: Str) -> [List<List<u8>>] { filled_rows(csv.without_bom(text, true)) }
+pub spec fn rows_of(text: Str) -> [List<List<u8>>] { rows_on(text.lines()) }
+
+// One row for each line that has a filled cell, whatever is on the other lines. The bytes of its
+// cells are as the csv library's own specification gives them.
+pub spec fn rows_on(lines: [Str]) -> [List<List<u8>>] {
+  lines.map(line => csv.cells_of(line, ',')).filter(row => not is_blank(row))
+}
 
 // The bytes of each cell in each row that isn't blank, as the csv library's own specification gives
 // them.
