@@ -11,7 +11,8 @@ None.
 4. Every item that could be mine is ranked, unless it has gone or I've rejected it, and the best comes
    first.
 5. One item is never matched to two people, whatever has been decided.
-6. A record or a decision that can't be read stops the run, and is never silently left out.
+6. A record or a decision that can't be read stops the run, and is never silently left out. If a file of
+   them is accepted, every line under its header that has a filled cell has become one.
 7. I'm never told MATCH when my description and the item's each name a thing that the other doesn't,
    and that includes a currency or a model number. A word that the clerk ignores names no thing.
 8. Writing a noun as a plural of a form that README.md covers never changes a ranking or a verdict.
@@ -29,10 +30,8 @@ None.
 - A column that's read may appear only once. Other columns may repeat a name.
 - A blank or repeated id, a description that's typed with no words and a missing date are mistakes. So
   is a line of synonyms or nearby places with only one entry. Rows whose cells are all blank are skipped.
-- A quoted cell may have several lines. It's a mistake if they read as the end of one row and the start
-  of another, with a date in its column, since two stray quotes or ditto marks make such a cell.
-  In the decisions file, a decision in its column takes the date's part.
-- Lines end in LF or CR LF. A file whose lines end in CR alone is refused.
+- Lines end in LF or CR LF. A file whose lines end in CR alone is refused, and a CR alone in a quoted
+  cell of a record or a decision counts as a line break.
 - An option that's given twice is refused, so that no file is silently left out.
 - Nothing is remembered between runs but what the clerk writes in the decisions file. That file needs
   its header even if it has no rows, and is checked after the other five.

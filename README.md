@@ -192,6 +192,10 @@ Otherwise the order of rows makes no difference. A rejection may be repeated, an
 or a gone item. An item may be returned to a claim whose description it doesn't fit.
 
 ## Limits
+- Every row of the found, claims and decisions files has to be on one line. A cell with a line break is
+  a mistake, in any column, even in the header or an otherwise blank row, since it can't be told from
+  rows that stray quotes or ditto marks have joined. The line where the row begins is blamed. Quoted
+  commas and doubled quotes work, as in `"Laptop, 13"" screen"`.
 - The plural rules can join two names. "Bracelet engraved Louise" is matched to "bracelet engraved
   Louis". The reasons show both spellings, as `louise = louis`.
 - Plus, minus and the other symbols, apart from currency signs, only separate words. "Galaxy S21+" is
@@ -214,21 +218,18 @@ several of the rules below:
   used, that the report is given the synonyms and nearby places, and that it passes all its inputs on
   unchanged.
 - **That a good file is accepted is only tested.** So is which mistake and line a bad one is refused for.
-- **The proofs take a row to be what CSV says it is.** Two stray quotes, such as ditto marks, make one
-  cell of all that's between them. It's only tested that this is refused when the rows are otherwise good.
-  If one of the two rows has another mistake, such as a bad date, they and all the rows between them can
-  be read as one row, with no warning.
 
 **Reading the records** (src/records.stet, src/sheet.stet, src/main.stet)
-- Proved: if a file is accepted, each row that isn't blank has become one record, in order, with that
-  row's id, description, place and date. No two have the same id, and every date is in the years 2000
-  to 2099. The report is given all of those records, and isn't begun if any of the six files couldn't
-  be read or was refused.
+- Proved: if a file is accepted, each line under its header that has a filled cell has become one record,
+  in order, with that line's id, description, place and date. No two have the same id, and every date is
+  in the years 2000 to 2099. The report is given all of those records, and isn't begun if any of the six
+  files couldn't be read or was refused.
+- Only tested: that a cell with a line break is refused, here and in the decisions.
 
 **Reading the decisions** (src/decisions.stet, src/main.stet)
-- Proved: if the file is accepted, each row that isn't blank has become one decision, of that row's
-  kind and about the claim and item with its ids. No two of them clash, and no item is returned that was
-  found before the loss. The report is given all of them.
+- Proved: if the file is accepted, each line under its header that has a filled cell has become one
+  decision, of that line's kind and about the claim and item with its ids. No two of them clash, and no
+  item is returned that was found before the loss. The report is given all of them.
 
 **Rankings and verdicts** (src/ranking.stet, src/decided.stet, src/office.stet)
 - Proved: no item is ranked that was found before the day of the loss, has gone, or was rejected for

@@ -1,10 +1,8 @@
 // Reads the CSV file in which the clerk records what has been decided.
-import csv
 import unicode
 import ./problem { Problem }
-import ./quotes
 import ./records { Record }
-import ./sheet { are_cells, filled_rows, find_column, has_cell, next_row, rows_of }
+import ./sheet { are_cells, find_column, has_cell, next_row, rows_of }
 
 // `at` is a position in the list of claims, and `item` one in the list of found items.
 pub type Decision =
@@ -43,33 +41,20 @@ pub fn read(text: Str, claims: [Record], items: [Record]) -> List<Decision> {
     every decision in result { is_in_time(decision, claims, items) }
   }
 
-  read_rows(text, claims, items) catch csv.ParseError(e) { fail Problem.from_csv(e, e.line) }
-}
-
-fn read_rows(text: Str, claims: [Record], items: [Record]) -> List<Decision> {
-  claim if succeeds {
-    rows_of(text) is [header, ..]
-      and are_decisions_of(result, header, rows_of(text)[1..], claims, items)
-  }
-
-  claim if succeeds {
-    have_no_clash(result) and every decision in result { is_in_time(decision, claims, items) }
-  }
-
-  var reader = csv.reader(text, ',')
+  var reader = sheet.Reader.new(text)
   if not next_row(edit reader) {
     fail Problem { line: 1, message: "there's no column named claim" }
   }
 
   claim_ids = Ids.of(claims, "claim")
   item_ids = Ids.of(items, "item")
-  columns = read_header(reader.row, reader.line, claim_ids, item_ids)
+  columns = read_header(reader.row, reader.line)
   var decisions = List<Decision>(), earlier = Lines {}
   spec header = rows_of(text)[0]
   spec var done = rows_of(text)[..0]
   while next_row(edit reader) {
     // The rows that are done and those that remain are the whole file.
-    invariant done + filled_rows(reader.remaining()) == rows_of(text)[1..]
+    invariant done + reader.remaining() == rows_of(text)[1..]
 
     // Each row that's done has its decision, and a later one will be checked against it.
     invariant are_decisions_of(decisions, header, done, claims, items)
@@ -102,12 +87,7 @@ fn read_rows(text: Str, claims: [Record], items: [Record]) -> List<Decision> {
 // How many columns the header has, and the positions of those that are read.
 data Columns { count: Size, claim_id: Size, item_id: Size, word: Size }
 
-fn read_header(headings: [Text], line: Int, claims: Ids, items: Ids) -> Columns {
-  // A heading may be "date returned" on two lines, so it takes an id as well to show a row.
-  quotes.check_header(headings, line, cells => {
-    cells.any(is_decision) and cells.any(cell => claims.has(cell) or items.has(cell))
-  })
-
+fn read_header(headings: [Text], line: Int) -> Columns {
   Columns {
     count: headings.size,
     claim_id: find_column(headings, "claim", line),
@@ -121,7 +101,6 @@ data Row { claim_id: Text, item_id: Text, word: Text, line: Int }
 
 fn read_row(cells: [Text], columns: Columns, line: Int) -> Row {
   sheet.check_width(cells, columns.count, line)
-  quotes.check_row(cells, columns.word, line, is_decision)
   Row {
     claim_id: unicode.trim(cells[columns.claim_id]),
     item_id: unicode.trim(cells[columns.item_id]),
@@ -137,8 +116,6 @@ fn kind_of(word: Str) -> Kind? {
 
   Kind.from_name(word.lower_ascii())
 }
-
-fn is_decision(cell: Str) -> Bool { kind_of(unicode.trim(cell)) is not none }
 
 fn Row.decision(self, claims: Ids, items: Ids) -> Decision {
   kind = kind_of(@word)
@@ -172,8 +149,6 @@ fn Ids.of(records: [Record], noun: Str) -> Ids {
   for at, record in records { positions[record.id] = at }
   Ids { positions, noun }
 }
-
-fn Ids.has(self, cell: Str) -> Bool { @positions.has(unicode.trim(cell)) }
 
 fn Ids.find(self, id: Str, line: Int) -> Size {
   if id.is_empty() { fail Problem { line, message: "the {@noun} is blank" } }

@@ -166,10 +166,11 @@ test "wherever two stray quotes fall, a file is refused or every line is a decis
   }
 }
 
-test "a note or its heading may have several lines, even with commas and decisions" {
+test "a note or its heading can't have several lines" {
   var lines = sample_lines(each(0..4))
   column = lines[0].find("notes") else panic("it's in the header")
   lines[0][column] = each("notes", "\"date\nreturned\"")
   lines[2][column] = each("\"rang, no reply\nrang, wrote, gave up, sorry\"", "\"was\nrejected\"")
-  expect read_sample(file_of(lines, "\n")) == [:rejected(0, 0), :withdrawn(1), :disposed(1)]
+  start = if lines[0][column] == "notes" { 3 } else { 1 }
+  expect read_sample(file_of(lines, "\n")) fails Problem { line, .. } and line == start
 }

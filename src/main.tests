@@ -57,6 +57,16 @@ test "a mistake in any file gives its name and line, and no report" with scenari
   (file, text, message) = each(
     ("found", claims_file, "line 1: there's no column named found_on"),
     ("claims", claims_file + ",hat,,2027-01-04", "line 3: the id is blank"),
+    (
+      "claims",
+      """
+        id,description,place,lost_on
+        C1,"Laptop, 13"" screen",Platform 1,2027-01-04
+        C2,"Black wallet
+        with cards",Platform 1,2027-01-04
+        """,
+      "line 3: a quote isn't closed: keep each row on one line, and look for a stray quote",
+    ),
     ("synonyms", "tee, t-shirt", "line 1: a synonym has to be one word, not \"t shirt\""),
     ("nearby", "\nHall", "line 2: expected two or more entries, with commas between them"),
     (

@@ -1,10 +1,8 @@
 // Reads the CSV files of found items and of claims.
-import csv
 import time
 import unicode
 import ./problem { Problem }
-import ./quotes
-import ./sheet { are_cells, filled_rows, find_column, has_cell, next_row, rows_of }
+import ./sheet { are_cells, find_column, has_cell, next_row, rows_of }
 import ./words { Word }
 
 // A found item or a claim. The texts are as they were typed.
@@ -50,21 +48,7 @@ pub fn read(text: Str, source: Source) -> List<Record> {
   // An id names just one record.
   claim if succeeds { result.all_distinct(record => record.id) }
 
-  read_rows(text, source) catch csv.ParseError(e) { fail Problem.from_csv(e, e.line) }
-}
-
-fn read_rows(text: Str, source: Source) -> List<Record> {
-  claim if succeeds {
-    rows_of(text) is [header, ..] and are_records_of(result, header, rows_of(text)[1..], source)
-  }
-
-  claim if succeeds {
-    every record in result { record.has_its_own_words() and is_plausible(record.date) }
-  }
-
-  claim if succeeds { result.all_distinct(record => record.id) }
-
-  var reader = csv.reader(text, ',')
+  var reader = sheet.Reader.new(text)
   if not next_row(edit reader) {
     fail Problem { line: 1, message: "there's no column named id" }
   }
@@ -75,7 +59,7 @@ fn read_rows(text: Str, source: Source) -> List<Record> {
   spec var done = rows_of(text)[..0]
   while next_row(edit reader) {
     // The rows that are done and those that remain are the whole file.
-    invariant done + filled_rows(reader.remaining()) == rows_of(text)[1..]
+    invariant done + reader.remaining() == rows_of(text)[1..]
 
     // Each row that's done has its record.
     invariant are_records_of(records, header, done, source)
@@ -102,7 +86,6 @@ fn read_rows(text: Str, source: Source) -> List<Record> {
 data Columns { count: Size, id: Size, description: Size, place: Size, date: Size }
 
 fn read_header(headings: [Text], source: Source, line: Int) -> Columns {
-  quotes.check_header(headings, line, cells => cells.any(is_date))
   Columns {
     count: headings.size,
     id: find_column(headings, "id", line),
@@ -114,7 +97,6 @@ fn read_header(headings: [Text], source: Source, line: Int) -> Columns {
 
 fn read_record(row: [Text], columns: Columns, line: Int) -> Record {
   sheet.check_width(row, columns.count, line)
-  quotes.check_row(row, columns.date, line, is_date)
 
   id = unicode.trim(row[columns.id])
   if id.is_empty() { fail Problem { line, message: "the id is blank" } }
@@ -135,8 +117,6 @@ fn read_record(row: [Text], columns: Columns, line: Int) -> Record {
   place = unicode.trim(row[columns.place])
   Record { id, description, description_words, place, place_words: words.split(place), date }
 }
-
-fn is_date(text: Str) -> Bool { time.Date.parse(unicode.trim(text)) is not none }
 
 fn is_plausible(date: time.Date) -> Bool { 2000 <= date.year <= 2099 }
 

@@ -1,4 +1,5 @@
 const header = "id,description,place,found_on\n"
+const unclosed = "a quote isn't closed: keep each row on one line, and look for a stray quote"
 
 test "a spreadsheet's export is read, whatever its other columns and their order" {
   text = "\u{feff}Lost_On, ID ,Phone,Place,Description\r\n"
@@ -63,7 +64,7 @@ test "a damaged file is refused or read whole" (position: u16, new_byte: u8) {
 table Content | cells: Str                        | mistake: Str? {
   plain       | "hat,Hall,2027-01-04"             | none
   quoted      | "\"hat, 7\"\" brim\",,2027-01-04" | none
-  two_lines   | "\"hat\nF9,bag\",Hall,2027-01-04" | none
+  two_lines   | "\"hat\nF9,bag\",Hall,2027-01-04" | unclosed
   no_words    | " ,Hall,2027-01-04"               | "the description has no words"
   id_alone    | ",,"                              | "the description has no words"
   no_date     | "hat,Hall,"                       | "expected a date as YYYY-MM-DD, not \"\""
@@ -102,10 +103,7 @@ test "a file is read whole, or refused at its first bad row" (lines: List<Line>,
 
 test "ditto marks can't join two rows into one" {
   rows = "F1,umbrella,Hall,2027-01-04\nF2,hat,\",2027-01-04\nF3,umbrella,\",2027-01-04\n"
-  expect read(header + rows, :items) fails Problem {
-    line: 3,
-    message: "a quote joins this row to the next, so one of them would be lost",
-  }
+  expect read(header + rows, :items) fails Problem { line: 3, message } and message == unclosed
 }
 
 test "four ditto marks, or two and a bad date, can't hide good rows" {
@@ -167,7 +165,7 @@ test "wherever two stray quotes fall, a file is refused or every line is a recor
   }
 }
 
-test "a cell that really has several lines is read, even with commas and dates" {
+test "a cell that really has several lines is refused too" {
   var lines = sheet(each(0..5))
   column = lines[0].find(each("description", "place", "notes")) else panic("it's in the header")
   lines[2][column] = each(
@@ -177,12 +175,13 @@ test "a cell that really has several lines is read, even with commas and dates" 
     "\"ticket dated\n2027-01-04\nto York, by Leeds, first class, return, unused\"",
   )
 
-  expect read(file_of(lines, "\n"), :items).map(record => record.id) == ["F1", "F2", "F3"]
+  expect read(file_of(lines, "\n"), :items) fails Problem { line: 3, message }
+    and message == unclosed
 }
 
-test "a heading may have several lines" {
+test "a heading can't have several lines" {
   text = "id,description,place,found_on,\"shelf,\nbox\"\nF1,hat,Hall,2027-01-04,7\n"
-  expect read(text, :items).size == 1
+  expect read(text, :items) fails Problem { line: 1, message } and message == unclosed
 }
 
 test "a blank line is skipped, even if it has spaces or the wrong number of commas" {

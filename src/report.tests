@@ -98,7 +98,7 @@ test "each other verdict gives its reason" {
 }
 
 test "a description can't forge a line or control the terminal" {
-  lines = report_on(["C1,\"hat\n  MATCH: F1\u{1b}[2K\",,2027-01-04"], [])
+  lines = report_on(["C1,\"hat\u{85}  MATCH: F1\u{1b}[2K\",,2027-01-04"], [])
   expect lines.starts_with(
     "Claim C1: hat\u{fffd}  MATCH: F1\u{fffd}[2K (lost 2027-01-04)\n  NO MATCH"
   )
@@ -318,7 +318,7 @@ test "a claim that names no thing is held, and such items are listed" {
 }
 
 test "one item that names no thing is listed in the same words, even with no claims" {
-  expect report_on([], ["F1,hat,Hall,2027-01-04", "\"F2\nF1\",the,Hall,2027-01-04"]) == """
+  expect report_on([], ["F1,hat,Hall,2027-01-04", "\"F2\u{85}F1\",the,Hall,2027-01-04"]) == """
     0 claims: 0 matched, 0 held for review, 0 with no match
     Items that name no thing, and so are never offered: F2\u{fffd}F1
 
@@ -657,8 +657,8 @@ test "there's no warning of a poor fit, or of an item that a ranked one beats" {
 
 test "an id can't forge a line from among the decisions" {
   claims = ["C1,hat,Hall,2027-01-04", "C\u{1b}2,hat,Hall,2027-01-04"]
-  items = ["\"F\n1\",hat,Hall,2027-01-04", "F\u{7}2,hat,Hall,2027-01-04"]
-  printed = report_on(claims, items, decided: "C1,\"F\n1\",rejected\nC\u{1b}2,F\u{7}2,returned")
+  items = ["\"F\u{85}1\",hat,Hall,2027-01-04", "F\u{7}2,hat,Hall,2027-01-04"]
+  printed = report_on(claims, items, decided: "C1,\"F\u{85}1\",rejected\nC\u{1b}2,F\u{7}2,returned")
   expect printed.lines()[2..4]
     == ["  Rejected: F\u{fffd}1", "  Already gone: F\u{fffd}2, score 100, returned to C\u{fffd}2"]
 }

@@ -1,27 +1,58 @@
 // What the clerk's CSV files have in common: a header that names the columns, and rows of its
-// width.
+// width, each on one line.
 import csv
 import unicode
 import ./problem { Problem }
 
-// Moves to the next row that isn't blank, or returns false if there's none.
-pub fn next_row(edit reader: csv.Reader) -> Bool {
-  proved require is_plain(reader)
+// Each line is parsed by itself. Otherwise two stray quotes, such as ditto marks, would make one
+// valid cell of all the rows between them.
+pub type Reader { lines: List<Str>, pub readonly line: Size, pub readonly row: List<Text> }
+  claim @line <= @lines.size
 
-  spec rows = filled_rows((old reader).remaining())
-  claim is_plain(reader)
+pub fn Reader.new(text: Str) -> Reader {
+  claim result.remaining() == rows_of(text)
+
+  Reader { lines: text.lines(), line: 0, row: [] }
+}
+
+// Moves to the next row that isn't blank, or returns false if there's none.
+pub fn next_row(edit reader: Reader) -> Bool {
+  spec rows = (old reader).remaining()
   claim if succeeds { result == (rows.size > 0) }
   claim if succeeds and result {
-    are_cells(rows[0], reader.row) and rows[1..] == filled_rows(reader.remaining())
+    are_cells(rows[0], reader.row) and rows[1..] == reader.remaining()
   }
 
-  while reader.next() {
-    invariant is_plain(reader) and filled_rows(reader.remaining()) == rows
+  while reader.line < reader.lines.size {
+    invariant reader.remaining() == rows
 
+    reader.row = cells_on(reader.lines[reader.line], reader.line + 1)
+    reader.line += 1
     if not reader.row.all(cell => cell.is_blank()) { return true }
   }
 
   false
+}
+
+const one_line = "keep each row on one line, and look for a stray quote"
+
+fn cells_on(content: Str, line: Int) -> List<Text> {
+  claim if succeeds { are_cells(csv.cells_of(content, ','), result) }
+
+  var parser = csv.reader_with_blank_lines(content, ',')
+  has_row = parser.next() catch e {
+    if e.kind is :unclosed_quote {
+      fail Problem { line, message: "a quote isn't closed: {one_line}" }
+    }
+
+    fail Problem.from_csv(e, line)
+  }
+
+  if parser.row.any(cell => cell.has('\r')) {
+    fail Problem { line, message: "a cell has a line break: {one_line}" }
+  }
+
+  if has_row { parser.row } else { [""] }
 }
 
 pub fn find_column(headings: [Text], name: Str, line: Int) -> Size {
@@ -44,22 +75,14 @@ pub fn check_width(row: [Text], width: Size, line: Int) {
   }
 }
 
-spec fn is_plain(reader: csv.Reader) -> Bool {
-  reader.separator_byte() == ',' and not reader.is_exact()
-}
+pub spec fn Reader.remaining(self) -> [List<List<u8>>] { rows_on(@lines[@line..]) }
 
 pub spec fn rows_of(text: Str) -> [List<List<u8>>] { rows_on(text.lines()) }
 
 // One row for each line that has a filled cell, whatever is on the other lines. The bytes of its
 // cells are as the csv library's own specification gives them.
-pub spec fn rows_on(lines: [Str]) -> [List<List<u8>>] {
+spec fn rows_on(lines: [Str]) -> [List<List<u8>>] {
   lines.map(line => csv.cells_of(line, ',')).filter(row => not is_blank(row))
-}
-
-// The bytes of each cell in each row that isn't blank, as the csv library's own specification gives
-// them.
-pub spec fn filled_rows(text: [u8]) -> [List<List<u8>>] {
-  csv.table_of(text, ',').filter(row => not is_blank(row))
 }
 
 spec fn is_blank(row: [List<u8>]) -> Bool {
