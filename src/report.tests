@@ -813,3 +813,75 @@ test "an ignored word no longer tells two objects apart" {
     == "  REVIEW: the best item, F1, may be a different thing"
   expect report_on(claims, items, ignored: word).lines()[1] == "  MATCH: F1"
 }
+
+test "I'd and I've are the filler I, and not an ID" {
+  claims = [
+    "C1,I think I'd left my black wallet on the train,Platform 1,2027-01-04",
+    "C2,I’ve lost my keys,Platform 1,2027-01-04",
+  ]
+  items = [
+    "F1,Black wallet,Platform 1,2027-01-04",
+    "F2,Black wallet with ID,Platform 1,2027-01-04",
+    "F3,Keys,Platform 1,2027-01-04",
+  ]
+  expect report_on(claims, items, ignored: "think, left, train\n") == """
+    Claim C1: I think I'd left my black wallet on the train (lost 2027-01-04 at Platform 1)
+      MATCH: F1
+      1. F1, score 100: Black wallet
+           description 60: both say black, wallet
+           place 25: found at Platform 1, the same place
+           date 15: found 2027-01-04, the same day
+      2. F2, score 85: Black wallet with ID
+           description 45: both say black, wallet; only the item says id
+           place 25: found at Platform 1, the same place
+           date 15: found 2027-01-04, the same day
+
+    Claim C2: I’ve lost my keys (lost 2027-01-04 at Platform 1)
+      MATCH: F3
+      1. F3, score 100: Keys
+           description 60: both say keys
+           place 25: found at Platform 1, the same place
+           date 15: found 2027-01-04, the same day
+
+    2 claims: 2 matched, 0 held for review, 0 with no match
+
+    """
+}
+
+test "ignoring I'd and she'll doesn't ignore an ID or a shell" {
+  claims = [
+    "C1,ID card,Platform 1,2027-01-04",
+    "C2,Shell necklace,Platform 1,2027-01-04",
+    "C3,I’d’ve had O'Brien's passport,Platform 1,2027-01-04",
+  ]
+  items = [
+    "F1,Bank card,Platform 1,2027-01-04",
+    "F2,Pearl necklace,Platform 1,2027-01-04",
+    "F3,OBrien passport,Platform 1,2027-01-04",
+  ]
+  expect report_on(claims, items, ignored: "I'd, she'll\n") == """
+    Claim C1: ID card (lost 2027-01-04 at Platform 1)
+      REVIEW: the best item, F1, may be a different thing
+      1. F1, score 70: Bank card
+           description 30: both say card; only the claim says id; only the item says bank
+           place 25: found at Platform 1, the same place
+           date 15: found 2027-01-04, the same day
+
+    Claim C2: Shell necklace (lost 2027-01-04 at Platform 1)
+      REVIEW: the best item, F2, may be a different thing
+      1. F2, score 70: Pearl necklace
+           description 30: both say necklace; only the claim says shell; only the item says pearl
+           place 25: found at Platform 1, the same place
+           date 15: found 2027-01-04, the same day
+
+    Claim C3: I’d’ve had O'Brien's passport (lost 2027-01-04 at Platform 1)
+      MATCH: F3
+      1. F3, score 100: OBrien passport
+           description 60: both say o'brien's = obrien, passport
+           place 25: found at Platform 1, the same place
+           date 15: found 2027-01-04, the same day
+
+    3 claims: 1 matched, 2 held for review, 0 with no match
+
+    """
+}
