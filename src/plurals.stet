@@ -1,5 +1,5 @@
-// The proof that stems join the plurals in README.md's table to their singulars, and join no other
-// words.
+// The proof that stems join the plurals in README.md's table to their singulars, and contractions
+// to their first words, and join no other words.
 part of words
 
 // A plural of a form that's covered has the stem of its singular.
@@ -12,6 +12,16 @@ pub proof fn plurals_share_a_stem(plural: Str, singular: Str) {
   prove noun_in(plural) == plural and noun_in(singular) == singular
 
   plurals_share_a_plain_stem(plural, singular)
+}
+
+// A contraction is the word that it begins with, even if that's a possessive or another
+// contraction. No spelling is empty, or begins or ends with an apostrophe.
+pub proof fn contractions_share_a_stem(contraction: Str, word: Str, ending: Str) {
+  require ending is "'d" | "'ll" | "'m" | "'re" | "'ve"
+  require contraction.bytes == word.bytes + ending.bytes
+  require not word.is_empty() and word.trim_chars("'") == word
+
+  claim stem_of(contraction) == stem_of(word)
 }
 
 // Two words have the same stem only if the table leads from each of them to one spelling.

@@ -5,6 +5,7 @@ import time
 import ./model { Entry, Lists, Ruling, Word }
 
 const gaps: List<Text> = [" ", ", ", "-", "/", " (", "). ", "—", "\u{a0}", "™ ", " \"", "…"]
+const contractions: List<Text> = ["'d", "’D", "'ll", "'m", "'re", "’ve"]
 
 pub type Typist { pub readonly lists: Lists, first_day: time.Date, rng: random.Rng }
 
@@ -94,6 +95,12 @@ fn Typist.gap(edit self) -> Text { gaps[@rng.below(gaps.size)] }
 fn Typist.spelling(edit self, word: Word) -> Text {
   if word.is_sign() { return word.plural }
 
+  var typed = @form(word)
+  while @rng.below(4) == 0 { typed.add(contractions[@rng.below(contractions.size)]) }
+  typed
+}
+
+fn Typist.form(edit self, word: Word) -> Text {
   form = if @rng.below(2) == 0 { word.name } else { word.plural }
   match @rng.below(8) {
     0 => form.upper_ascii()

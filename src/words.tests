@@ -106,6 +106,32 @@ test "a plural or a possessive has its noun's stem" {
   expect stem_of(noun) == stem_of(form)
 }
 
+fn stems(text: Str) -> Text { split(text).map(word => word.stem).join(" ") }
+
+type Ending = d | ll | m | re | ve
+
+test "any contractions may follow any word" (parts: List<Part>, endings: List<(Ending, Bool)>) {
+  added = endings
+    .map(((ending, is_plain)) => {
+      if is_plain { "'{ending.name}" } else { "’{ending.name.upper_ascii()}" }
+    })
+    .join("")
+
+  drawn = "zo{parts.map(part => Text(part.name)).join("")}"
+  for start in [drawn, "I", "she", "d", "bus", "PS4", "A10s", "O'Brien", "don't", "Café", "зонт"] {
+    for word in ["{start}", "{start}'s", "{start}'", "'{start}'s'", "{start}'s's", "{start}'d's"] {
+      expect stems("a {word}{added} hat") == stems("a {word} hat")
+    }
+
+    expect stems("{start}{added}'s") == stems(start)
+  }
+}
+
+test "any other apostrophe is dropped, and it takes one to make a contraction" {
+  expect stems("O'Brien O'Dell o'er don't ma'am I'dly Id shell 'd £'d")
+    == "obrien odell oer dont maam idly id shell d £ d"
+}
+
 // The forms that README.md covers, for a noun of three or more letters.
 fn plurals_of(noun: Str) -> List<Text> {
   if noun.ends_with("s") { return ["{noun}es"] }
