@@ -23,6 +23,7 @@ None.
 12. My rejecting an item never changes anyone else's ranking.
 13. Adding an ignored word to a description never changes a ranking or a verdict.
 14. Ignoring a word never changes the points for a place or a date.
+15. Adding 'd, 'll, 'm, 're or 've to any word but a currency sign never changes a ranking or a verdict.
 
 ## Other rules that a user would notice
 - Items with the same score keep the order of their file.
@@ -39,7 +40,8 @@ None.
 - A word's repeats and the order of words don't count in a description, but they do in a place's name.
 - Synonyms apply to the words of a place's name too. An entry of several words is refused, since
   phrases that overlap ("cell phone", "phone case") could let a swap change a ranking.
-- A trademark sign or a fraction ends a word, so "Thermos™" is "thermos", and "9½" is "9 1/2".
+- A trademark sign or a fraction ends a word, so "Thermos™" is "thermos", and "9½" is "9 1/2". An
+  ending such as 's or 'd after one of those, or after a currency sign, is a word of its own.
 - A currency sign has no plural or possessive, so "£s" is "£" and "s". "US$" is two words too, and can't
   be listed as a synonym or ignored. A sign's other forms are the same word, so "＄" is "$", and "₨" is
   "Rs".

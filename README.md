@@ -40,6 +40,11 @@ the three lists, a line that begins with `#` and a space is a comment.
 Case and accents make no difference to a word. Punctuation and most symbols separate words, as a space
 does, and are otherwise ignored. So "I.D." isn't "ID". An apostrophe, ' or ’, doesn't separate words.
 
+A word that ends in one or more of 'd, 'll, 'm, 're and 've is the same word as what comes before them, as
+a possessive is, in descriptions, in places and in the lists. So "I'd" and "I’d’ve" are the filler "I",
+and "she'll" is "she". Any other apostrophe is dropped, so "O'Brien" is "OBrien". "Id", with no
+apostrophe, is still "ID".
+
 Each currency sign, such as £, $ or €, is a word of its own, with or without spaces around it. It counts
 as a thing, so "£20 note" isn't matched to "€20 note". It can be listed as a synonym, as in `£, pounds`.
 
@@ -211,9 +216,9 @@ The proofs rely on the claims of Stet's own libraries, such as csv and unicode. 
 several of the rules below:
 - **Finding the words is only tested.** That covers splitting a list into entries and text into words,
   dropping case and accents, and making each currency sign a word.
-- **The proofs count some different words as one.** An apostrophe inside a word is dropped, so "I'd" is
-  "ID", and the plural rules make "SOS" the same as "so". Such words match each other, and ignoring one
-  ignores both. REVIEWS.md lists the apostrophe as a bug.
+- **The proofs count some different words as one.** An apostrophe that doesn't begin 's, 'd, 'll, 'm,
+  're or 've at a word's end is dropped, so "can't" is "cant", and the plural rules make "SOS" the same
+  as "so". Such words match each other, and ignoring one ignores both.
 - **Some steps between the files and the ranking are only tested:** that each option's file is the one
   used, that the report is given the synonyms and nearby places, and that it passes all its inputs on
   unchanged.
@@ -280,12 +285,14 @@ several of the rules below:
 - Only tested: that descriptions are printed as they were typed, and that the reasons mention no ignored
   word.
 
-**Plurals** (src/plurals.stet)
+**Plurals and contractions** (src/plurals.stet)
+- Proved: a word with 'd, 'll, 'm, 're or 've added is the same word, even if it had such an ending
+  already. So by the proof for synonyms, adding one changes no ranking, score or verdict.
 - Proved: each plural in the table above is the same word as its singular, for words with no
   apostrophe or digit, and apart from the listed look-alikes.
-- Proved: leaving aside possessives and apostrophes, a word with one of the digits 0 to 9 is the same
-  word as no other spelling. Telling other scripts' digits from their letters is only tested.
-- Proved: leaving aside possessives and apostrophes, two spellings are the same word only if a chain of
+- Proved: leaving aside those endings, possessives and apostrophes, a word with one of the digits 0 to 9
+  is the same word as no other spelling. Telling other scripts' digits from their letters is only tested.
+- Proved: leaving the same things aside, two spellings are the same word only if a chain of
   the table's rows links them, as "hoodies" links "hoodie" and "hoody".
 - Only tested: which look-alikes are listed, and that about 250 common belongings are all different
   things.

@@ -36,7 +36,8 @@ pub proof fn other_words_stay_apart(one: Str, other: Str) {
   leads_to_its_stem(noun_in(other))
 }
 
-// A word with a digit, such as a model number, is the same as no other word but its possessive.
+// A word with a digit, such as a model number, is the same as no other word but its possessive
+// and its contractions.
 pub proof fn model_numbers_stay_apart(model: Str, other: Str) {
   require noun_in(model).any(byte => byte.is_digit())
 
@@ -83,7 +84,14 @@ spec fn leads_to(word: [u8], stem: [u8]) -> Bool {
     or (is_form_of(word, with_y) and leads_to(with_y, stem))
 }
 
-spec fn noun_in(spelling: Str) -> [u8] { spelling.trim_suffix("'s").replace("'", "") }
+spec fn noun_in(spelling: Str) -> [u8] { drop_endings(spelling).replace("'", "") }
+
+spec fn drop_endings(spelling: Str) -> Str {
+  decreases spelling.size
+
+  word = spelling.trim_suffix("'s")
+  if before_contraction(word) is some(start) { drop_endings(start) } else { word }
+}
 
 spec fn is_among(word: [u8], list: Str) -> Bool {
   opaque

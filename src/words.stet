@@ -91,13 +91,14 @@ const stems_in_se = "base bose browse case chaise cleanse copse corpse dose ease
   + "fuse glasse goose hose jose lapse loose lose moose muse nose pose prose rise rose ruse tease "
   + "tense these use vase vise wise"
 
-// Gives a regular English plural or possessive the same stem as its noun. A stem needn't be a word,
-// so "hoodie" and "hoodies" both become "hoody", and "lens" and "lenses" both become "len".
+// Gives a regular English plural, a possessive or a contraction the same stem as its noun. A stem
+// needn't be a word, so "hoodie" and "hoodies" both become "hoody", and "lens" and "lenses" both
+// become "len".
 pub fn stem_of(spelling: Str) -> Text {
   claim result
     == if has_digit(noun_in(spelling)) { noun_in(spelling) } else { plain_stem(noun_in(spelling)) }
 
-  noun = spelling.trim_suffix("'s").replace("'", "")
+  noun = without_endings(spelling).replace("'", "")
   if has_digit(noun) { return noun }
 
   var stem = without_plural_s(noun)
@@ -115,6 +116,30 @@ pub fn stem_of(spelling: Str) -> Text {
   }
 
   stem
+}
+
+// Drops the endings of possessives and contractions, so that "I'd" isn't taken for "ID".
+fn without_endings(spelling: Str) -> Str {
+  claim result == drop_endings(spelling)
+
+  var word = spelling
+  while before_contraction(word.trim_suffix("'s")) is some(start) {
+    invariant drop_endings(word) == drop_endings(spelling)
+
+    word = start
+  }
+
+  word.trim_suffix("'s")
+}
+
+fn before_contraction(word: Str) -> Str? {
+  start = word.strip_suffix("'d")
+    else word.strip_suffix("'ll")
+    else word.strip_suffix("'m")
+    else word.strip_suffix("'re")
+    else word.strip_suffix("'ve")
+    else return none
+  start.trim_chars("'")
 }
 
 // Such a word has no plural, since an "A10s" is a different phone from an "A10".
