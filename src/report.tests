@@ -885,3 +885,23 @@ test "ignoring I'd and she'll doesn't ignore an ID or a shell" {
 
     """
 }
+
+test "a gray scarf is matched to a grey one" {
+  claims = ["C1,Gray scarf,#12 bus,2027-01-04"]
+  items = ["F1,Scarf,Gate #2,2027-01-04", "F2,Grey scarf,Gate #2,2027-01-04"]
+  expect report_on(claims, items, near: "# Stops # and gates\n#12 bus, Gate #2\n") == """
+    Claim C1: Gray scarf (lost 2027-01-04 at #12 bus)
+      MATCH: F2
+      1. F2, score 90: Grey scarf
+           description 60: both say gray = grey, scarf
+           place 15: found at Gate #2, near #12 bus
+           date 15: found 2027-01-04, the same day
+      2. F1, score 78: Scarf
+           description 48: both say scarf; only the claim says gray
+           place 15: found at Gate #2, near #12 bus
+           date 15: found 2027-01-04, the same day
+
+    1 claim: 1 matched, 0 held for review, 0 with no match
+
+    """
+}
