@@ -348,6 +348,19 @@ test "the report agrees with a plain model on currencies and model numbers" with
   compare_with_model([lost], [found], Typist.new(lists, :new_year, 0), 10, [1])
 }
 
+test "the report agrees with a plain model on gray and grey, listed or not" with scenarios {
+  spellings = [Word.gray, :grey]
+  line: List<Word> = [each(Word.gray, :grey, :disc), each(Word.grey, :crimson, :blue)]
+  lists = Lists { synonyms: [line], nearby: [] }
+  ignored: List<Word> = if each(true, false) { [each(spellings)] } else { [] }
+  entries = [Word.gray, :grey, :crimson, :blue, :the].map(word => {
+    Entry { first: word, rest: [:hat], place: :hall, day: 0 }
+  })
+
+  clerk = Typist.new(lists, :new_year, 0)
+  compare_with_model(entries, entries, clerk, 10, [entries.size], to_ignore: ignored)
+}
+
 // Generated lists seldom give "unknown" or "N/A" a synonym that's also a place.
 test "the report agrees with a plain model on every pair of places" with scenarios {
   lists = Lists {

@@ -15,6 +15,8 @@ pub table Word | kind: Kind | plural: Str {
   red          | :color     | "reds"
   crimson      | :thing     | "crimsons"
   blue         | :color     | "blues"
+  gray         | :color     | "grays"
+  grey         | :color     | "greys"
   small        | :detail    | "smalls"
   the          | :filler    | "the"
   hall         | :thing     | "halls"
@@ -90,10 +92,13 @@ pub data Entry { first: Word, rest: List<Word>, place: Place, day: Day }
 pub fn Entry.words(self) -> List<Word> { [@first] + @rest.first_items(3) }
 
 // Returns every word that a chain of lines links to `word`, itself included, in the table's order.
+// Gray and grey are as though they had a line.
 pub fn Lists.group_of(self, word: Word) -> List<Word> {
   var linked: List<Word> = [word]
-  for _ in @synonyms {
-    for line in @synonyms {
+  var lines: List<List<Word>> = [[:gray, :grey]]
+  for line in @synonyms { lines.push(line) }
+  for _ in lines {
+    for line in lines {
       if line.any(each => linked.has(each)) {
         for each in line { linked.push_unique(each) }
       }

@@ -11,6 +11,7 @@ test "closeness is the same in both directions" {
   (one, other, expected) = each(
     ("Main  hall", "main hall", Closeness.same),
     ("cafe", "cafeteria", Closeness.same),
+    ("Gray's Inn", "Greys Inn", Closeness.same),
     ("platform a", "platform b", Closeness.near),
     ("platform b", "platform c", Closeness.near),
     ("platform a", "cafeteria", Closeness.near),

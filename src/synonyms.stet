@@ -7,6 +7,9 @@ import ./words { Word }
 pub type Synonyms { meanings: Map<Text, Text> }
   claim every _, meaning in @meanings { @meanings.has(meaning) }
 
+  // These are one color, whatever the clerk lists.
+  claim @meaning("gray") == @meaning("grey")
+
 // Groups that share a stem become one. Otherwise that stem would have two meanings, and swapping it
 // for a synonym could change a ranking.
 pub fn Synonyms.of(groups: [List<Text>]) -> Synonyms {
