@@ -23,7 +23,8 @@ None.
 12. My rejecting an item never changes anyone else's ranking.
 13. Adding an ignored word to a description never changes a ranking or a verdict.
 14. Ignoring a word never changes the points for a place or a date.
-15. Adding 'd, 'll, 'm, 're or 've to any word but a currency sign never changes a ranking or a verdict.
+15. Adding 'd, 'll, 'm, 're or 've to any word but a currency sign never changes a ranking or a verdict,
+    and nor does swapping gray for grey.
 
 ## Other rules that a user would notice
 - Items with the same score keep the order of their file.

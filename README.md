@@ -45,6 +45,8 @@ a possessive is, in descriptions, in places and in the lists. So "I'd" and "I’
 and "she'll" is "she". Any other apostrophe is dropped, so "O'Brien" is "OBrien". "Id", with no
 apostrophe, is still "ID".
 
+"Gray" and "grey" always act as though they were listed as synonyms. Listing them as well changes nothing.
+
 Each currency sign, such as £, $ or €, is a word of its own, with or without spaces around it. It counts
 as a thing, so "£20 note" isn't matched to "€20 note". It can be listed as a synonym, as in `£, pounds`.
 
@@ -266,9 +268,9 @@ several of the rules below:
   thing, and the `Rejected`, `Already gone` and `Decided` lines.
 
 **Synonyms** (src/synonyms.stet, src/swapping.stet)
-- Proved: the words on a line of the list get one meaning.
-- Words get one meaning only if a chain of lines links them. That's proved of the step that joins the
-  lines. That the step is given just the file's lines is only tested.
+- Proved: the words on a line of the list get one meaning, and so do gray and grey, whatever is listed.
+- Words get one meaning only if a chain of lines links them, counting gray and grey as a line. That's
+  proved of the step that joins the lines. That the step is given just the file's lines is only tested.
 - Proved: swapping words of one meaning changes no ranking, score or verdict. That holds for the
   descriptions and places as they're typed, wherever the swapped words stand between spaces or ASCII
   punctuation other than an apostrophe or $. It also holds for the words in the list of nearby places.

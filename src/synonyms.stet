@@ -17,13 +17,15 @@ pub fn Synonyms.of(groups: [List<Text>]) -> Synonyms {
     every stem in group { result.meaning(stem) == result.meaning(group[0]) }
   }
 
-  // Nothing else is joined. However the stems are divided in two without dividing a group, each
-  // stem's meaning is on its own side.
+  // Nothing else is joined. However the stems are divided in two without dividing a group, or gray
+  // from grey, each stem's meaning is on its own side.
   claim every side: Set<Text> {
-    if divides_no_group(side, groups) { result.stays_within(side) }
+    if divides_no_group(side, groups) and side.has("gray") == side.has("grey") {
+      result.stays_within(side)
+    }
   }
 
-  var synonyms = Synonyms { meanings: Map() }
+  var synonyms = Synonyms { meanings: Map.of_pairs([("gray", "gray"), ("grey", "gray")]) }
   for group in groups {
     for stem in group { synonyms.join(group[0], stem) }
   }
