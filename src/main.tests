@@ -70,6 +70,11 @@ test "a mistake in any file gives its name and line, and no report" with scenari
     ("synonyms", "tee, t-shirt", "line 1: a synonym has to be one word, not \"t shirt\""),
     ("nearby", "\nHall", "line 2: expected two or more entries, with commas between them"),
     (
+      "nearby",
+      "# Near one another\nHall, Cafe\nPlatform 1, Platform 2 # over the bridge\n",
+      "line 3: a comment needs its own line",
+    ),
+    (
       "ignore",
       "think\n\nleft, this morning\n",
       "line 3: an entry has to be one word, not \"this morning\"",
