@@ -34,6 +34,7 @@ None.
   is a line of synonyms or nearby places with only one entry. Rows whose cells are all blank are skipped.
 - Lines end in LF or CR LF. A file whose lines end in CR alone is refused, and a CR alone in a quoted
   cell of a record or a decision counts as a line break.
+- After a `#` in a list, a tab or any other kind of space counts as a space, but the line's end doesn't.
 - An option that's given twice is refused, so that no file is silently left out.
 - Nothing is remembered between runs but what the clerk writes in the decisions file. That file needs
   its header even if it has no rows, and is checked after the other five.

@@ -35,7 +35,8 @@ They're all UTF-8, and example/ has one of each. The last four are optional.
 
 Dates are YYYY-MM-DD, and one before 2000-01-01 or after 2099-12-31 is a mistake. They aren't compared
 with today's, so one in the future is accepted. A place may be blank, and other columns are ignored. In
-the three lists, a line that begins with `#` and a space is a comment.
+the three lists, a line that begins with `#` and a space is a comment. A comment needs its own line, so on
+any other, a `#` followed by a space is a mistake, even in quotes. "#12 bus" and "Gate #2" are places.
 
 Case and accents make no difference to a word. Punctuation and most symbols separate words, as a space
 does, and are otherwise ignored. So "I.D." isn't "ID". An apostrophe, ' or ’, doesn't separate words.

@@ -27,13 +27,19 @@ pub fn read(text: Str) -> List<Group> {
 
 // Returns the words of each entry on one line of a list. A comment or a blank line has no entries.
 pub fn entries_on(content: Str, line: Int) -> List<List<Word>> {
-  if is_comment(content) {
+  // What the clerk can't see, such as the byte-order mark of a file that was added to this one,
+  // makes no difference to a comment.
+  visible = unicode.split_where(content, c => unicode.is_default_ignorable(c)).join("")
+  if is_comment(visible) or has_comment_mark(visible) {
     // A file whose lines end in CR alone is all one line here, and mustn't pass for a comment.
     if content.trim().has('\r') {
       fail Problem { line, message: "a CR isn't followed by an LF" }
     }
 
-    return []
+    if is_comment(visible) { return [] }
+
+    // It can't just be cut off, since it could be part of a place's name.
+    fail Problem { line, message: "a comment needs its own line" }
   }
 
   rows = csv.rows(content, ',') catch e { fail Problem.from_csv(e, line) }
@@ -48,9 +54,15 @@ pub fn check_has_words(entry: [Word], line: Int) {
   }
 }
 
-// A comment needs its space, since a line may begin with a place such as "#12 bus". What the clerk
-// can't see, such as the byte-order mark of a file that was added to this one, doesn't count.
-fn is_comment(line: Str) -> Bool {
-  visible = unicode.split_where(line, c => unicode.is_default_ignorable(c)).join("")
-  unicode.words(visible).first() == "#"
+// A comment needs its space, since a line may begin with a place such as "#12 bus".
+fn is_comment(line: Str) -> Bool { unicode.words(line).first() == "#" }
+
+fn has_comment_mark(line: Str) -> Bool {
+  var follows_hash = false
+  for c in line.chars {
+    if follows_hash and c.is_space() { return true }
+    follows_hash = c == '#'
+  }
+
+  false
 }
