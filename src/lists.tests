@@ -38,3 +38,35 @@ test "a comment isn't blamed for lines that end in CR alone" {
     message: "a CR isn't followed by an LF",
   }
 }
+
+// A line of a list, and whether it's a mistake in each of the three.
+table Line | typed: Str           | in_synonyms: Bool | in_nearby: Bool | in_ignore: Bool {
+  blank    | " ,"                 | false             | false           | false
+  comment  | "# ???"              | false             | false           | false
+  words    | "bag, sack"          | false             | false           | false
+  phrase   | "cell phone, mobile" | true              | false           | true
+  alone    | "bag"                | true              | true            | false
+  no_word  | "???, bag"           | true              | true            | true
+  quote    | "bag, \"sack"        | true              | true            | true
+  lone_cr  | "# Bags\rbag, sack"  | true              | true            | true
+  remark   | "bag, sack, # old"   | true              | true            | true
+}
+
+fn File.refuses(self, line: Line) -> Bool {
+  match self {
+    :synonyms => line.in_synonyms
+    :nearby => line.in_nearby
+    :ignore => line.in_ignore
+  }
+}
+
+test "any three lines are read, or refused at the earliest that has a mistake" {
+  file = each(File.all)
+  lines = List.filled_by(3, _ => each(Line.all))
+  text = lines.map(line => Text(line.typed)).join("\n")
+  if lines.find_where(line => file.refuses(line)) is some(index) {
+    expect file.read(text) fails Problem { line, .. } and line == index + 1
+  } else {
+    expect file.read(text) succeeds
+  }
+}
