@@ -25,6 +25,7 @@ None.
 14. Ignoring a word never changes the points for a place or a date.
 15. Adding 'd, 'll, 'm, 're or 've to any word but a currency sign never changes a ranking or a verdict,
     and nor does swapping gray for grey.
+16. When several lines of a list have bad entries, the clerk is told of the earliest.
 
 ## Other rules that a user would notice
 - Items with the same score keep the order of their file.

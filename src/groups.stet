@@ -10,19 +10,23 @@ pub data Group { line: Int, entries: List<List<Word>> }
 pub fn read(text: Str) -> List<Group> {
   var groups = List<Group>()
   for index, content in text.lines() {
-    line = index + 1
-    entries = entries_on(content, line)
-    if entries.is_empty() { continue }
-    if entries.size == 1 {
-      fail Problem { line, message: "expected two or more entries, with commas between them" }
-    }
-
-    for entry in entries { check_has_words(entry, line) }
-
-    groups.push(Group { line, entries })
+    if group_on(content, index + 1) is some(group) { groups.push(group) }
   }
 
   groups
+}
+
+// Returns none for a comment or a blank line.
+pub fn group_on(content: Str, line: Int) -> Group? {
+  entries = entries_on(content, line)
+  if entries.is_empty() { return none }
+  if entries.size == 1 {
+    fail Problem { line, message: "expected two or more entries, with commas between them" }
+  }
+
+  for entry in entries { check_has_words(entry, line) }
+
+  Group { line, entries }
 }
 
 // Returns the words of each entry on one line of a list. A comment or a blank line has no entries.

@@ -81,23 +81,36 @@ fn Synonyms.join(edit self, first: Str, second: Str) {
 pub fn read(text: Str) -> Synonyms {
   // Every entry is one word, which means the same as the first on its line.
   claim if succeeds {
-    groups.read(text) returns listed and every group in listed {
-      every entry in group.entries {
-        entry is [word]
-          and group.entries[0] is [first]
-          and result.meaning(word.stem) == result.meaning(first.stem)
-      }
+    every index, content in text.lines() {
+      groups.group_on(content, index + 1) returns found
+        and if found is some(group) {
+          every entry in group.entries {
+            entry is [word]
+              and group.entries[0] is [first]
+              and result.meaning(word.stem) == result.meaning(first.stem)
+          }
+        }
     }
   }
 
-  Synonyms.of(groups.read(text).map(group => stems_of(group)))
+  // Each line has all its checks before the next is read, so that the first mistake is reported.
+  var listed = List<List<Text>>()
+  for index, content in text.lines() {
+    invariant every earlier in 0..index {
+      groups.group_on(text.lines()[earlier], earlier + 1) returns found
+        and if found is some(group) {
+          any stems in listed { are_stems_of(stems, group) }
+        }
+    }
+
+    if groups.group_on(content, index + 1) is some(group) { listed.push(stems_of(group)) }
+  }
+
+  Synonyms.of(listed)
 }
 
 fn stems_of(group: groups.Group) -> List<Text> {
-  claim if succeeds {
-    result.size == group.entries.size
-      and every at, entry in group.entries { entry is [word] and word.stem == result[at] }
-  }
+  claim if succeeds { are_stems_of(result, group) }
 
   group.entries.map(entry => {
     [word] = entry else {
@@ -107,4 +120,9 @@ fn stems_of(group: groups.Group) -> List<Text> {
 
     word.stem
   })
+}
+
+spec fn are_stems_of(stems: [Text], group: groups.Group) -> Bool {
+  stems.size == group.entries.size
+    and every at, entry in group.entries { entry is [word] and word.stem == stems[at] }
 }
