@@ -34,6 +34,15 @@ awk 'BEGIN {
 timeout 60 "$PROGRAM" --found found.csv --claims claims.csv > report
 grep -qx '1 claim: 0 matched, 0 held for review, 1 with no match' report
 
+# Nor must one that's all contractions.
+awk -v endings="'d've" 'BEGIN {
+  printf "id,description,place,lost_on\nC1,black thing0 with tag0"
+  for (n = 0; n < 1000000; n++) printf "%s", endings
+  print ",stop 0,2027-01-01"
+}' > claims.csv
+timeout 60 "$PROGRAM" --found found.csv --claims claims.csv > report
+grep -q '^  1\. 0, score 100: ' report
+
 # Nor must a letter that was pasted in as a description. It fits every umbrella equally badly, so
 # they're all listed with their reasons.
 awk 'BEGIN {
