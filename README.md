@@ -217,8 +217,8 @@ or a gone item. An item may be returned to a claim whose description it doesn't 
 ## What's proved, and what's tested
 The proofs rely on the claims of Stet's own libraries, such as csv and unicode. These gaps apply to
 several of the rules below:
-- **Finding the words is only tested.** That covers splitting a list into entries and text into words,
-  dropping case and accents, and making each currency sign a word.
+- **Finding the words is only tested.** That covers a list's comments, splitting it into entries and text
+  into words, dropping case and accents, and making each currency sign a word.
 - **The proofs count some different words as one.** An apostrophe that doesn't begin 's, 'd, 'll, 'm,
   're or 've at a word's end is dropped, so "can't" is "cant", and the plural rules make "SOS" the same
   as "so". Such words match each other, and ignoring one ignores both.
@@ -297,12 +297,12 @@ several of the rules below:
   is the same word as no other spelling. Telling other scripts' digits from their letters is only tested.
 - Proved: leaving the same things aside, two spellings are the same word only if a chain of
   the table's rows links them, as "hoodies" links "hoodie" and "hoody".
-- Only tested: which look-alikes are listed, and that about 250 common belongings are all different
-  things.
+- Only tested: that no other ending is taken for a contraction's, which look-alikes are listed, and that
+  about 250 common belongings are all different things.
 
 The whole command is also compared with a plain model. The records, the three lists, the dates, the
-decisions, the margin and `--top` are generated, and the words are typed with synonyms, plurals, accents
-and punctuation, and with ignored words among them.
+decisions, the margin and `--top` are generated, and the words are typed with synonyms, plurals, accents,
+contractions and punctuation, and with ignored words among them.
 
 Every claim is compared with every item. 1,000 claims against 20,000 items take from half a second to
 3 seconds if the descriptions are a few words long, and about 20 seconds if each claim has 50 words.
