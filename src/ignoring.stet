@@ -58,6 +58,10 @@ pub proof fn ignoring_changes_no_points_for_place_or_date(
       }
     }
   }
+
+  // Both offices have the same places. Without this step, the proof takes a long search.
+  prove identical(first.claims[at].place, second.claims[at].place)
+    and every item in 0..items.size { identical(first.items[item].place, second.items[item].place) }
 }
 
 proof fn same_facts(records: [Record], longer: [Record], synonyms: Synonyms, ignored: [Word]) {
