@@ -53,6 +53,37 @@ test "the lists are optional, and the margin can be set" with scenarios {
   })
 }
 
+test "--margin sets the near tie, and --top can't cut it short" with scenarios {
+  found = """
+    id,description,place,found_on
+    F1,Hat,Hall,2027-01-08
+    F2,Hat,Hall,2027-01-06
+    F3,Hat,Hall,2027-01-04
+    """
+  stdout = """
+    Claim C1: Hat (lost 2027-01-04 at Hall)
+      REVIEW: the top 2 items are within 1 point
+      1. F3, score 100: Hat
+           description 60: both say hat
+           place 25: found at Hall, the same place
+           date 15: found 2027-01-04, the same day
+      2. F2, score 99: Hat
+           description 60: both say hat
+           place 25: found at Hall, the same place
+           date 14: found 2027-01-06, 2 days later
+      and 1 more, scoring 98 or less
+
+    1 claim: 0 matched, 1 held for review, 0 with no match
+
+    """
+
+  with_tool(() => {
+    write_file("found", found)
+    write_file("claims", "id,description,place,lost_on\nC1,Hat,Hall,2027-01-04\n")
+    expect run_command("{records_only} --margin 1 --top 1") == CommandResult { stdout }
+  })
+}
+
 test "a mistake in any file gives its name and line, and no report" with scenarios {
   (file, text, message) = each(
     ("found", claims_file, "line 1: there's no column named found_on"),
@@ -68,6 +99,7 @@ test "a mistake in any file gives its name and line, and no report" with scenari
       "line 3: a quote isn't closed: keep each row on one line, and look for a stray quote",
     ),
     ("synonyms", "tee, t-shirt", "line 1: a synonym has to be one word, not \"t shirt\""),
+    ("synonyms", "hat, cap\nt-shirt, ???\n", "line 2: an entry has no letters or digits"),
     ("nearby", "\nHall", "line 2: expected two or more entries, with commas between them"),
     (
       "nearby",
@@ -80,6 +112,7 @@ test "a mistake in any file gives its name and line, and no report" with scenari
       "line 3: an entry has to be one word, not \"this morning\"",
     ),
     ("ignore", "left, ???", "line 1: an entry has no letters or digits"),
+    ("ignore", "left\nt-shirt, ???\n", "line 2: an entry has to be one word, not \"t shirt\""),
     ("decisions", "", "line 1: there's no column named claim"),
     ("decisions", "claim,item,decision\nC1,f2,returned", "line 2: no item has the id f2"),
   )

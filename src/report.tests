@@ -905,3 +905,137 @@ test "a gray scarf is matched to a grey one" {
 
     """
 }
+
+test "lines of synonyms that share a word are joined, but lines of nearby places aren't" {
+  claims = ["C1,Blue backpack,Hall,2027-01-04"]
+  items = [
+    "F1,Blue backpack,Hall,2027-01-03",
+    "F2,Blue rucksack,Yard,2027-01-04",
+    "F3,Blue rucksack,Cafe,2027-01-04",
+  ]
+  listed = "backpack, knapsack\nrucksack, knapsack\n"
+  expect report_on(claims, items, listed: listed, near: "Hall, Cafe\nCafe, Yard\n") == """
+    Claim C1: Blue backpack (lost 2027-01-04 at Hall)
+      MATCH: F3
+      1. F3, score 90: Blue rucksack
+           description 60: both say blue, backpack = rucksack
+           place 15: found at Cafe, near Hall
+           date 15: found 2027-01-04, the same day
+      2. F2, score 75: Blue rucksack
+           description 60: both say blue, backpack = rucksack
+           place 0: found at Yard, not near Hall
+           date 15: found 2027-01-04, the same day
+
+    1 claim: 1 matched, 0 held for review, 0 with no match
+
+    """
+}
+
+test "a synonym of gray is a color, and means grey too" {
+  claims = ["C1,Slate scarf,Hall,2027-01-04"]
+  items = ["F1,Blue scarf,Hall,2027-01-04", "F2,Grey scarf,Hall,2027-01-04"]
+  expect report_on(claims, items, listed: "slate, gray\n") == """
+    Claim C1: Slate scarf (lost 2027-01-04 at Hall)
+      MATCH: F2
+      1. F2, score 100: Grey scarf
+           description 60: both say slate = grey, scarf
+           place 25: found at Hall, the same place
+           date 15: found 2027-01-04, the same day
+      2. F1, score 60: Blue scarf
+           description 20: both say scarf; only the claim says slate; only the item says blue; halved, as colors differ
+           place 25: found at Hall, the same place
+           date 15: found 2027-01-04, the same day
+
+    1 claim: 1 matched, 0 held for review, 0 with no match
+
+    """
+}
+
+test "part of an amount, another order of words and clashing details all leave a match" {
+  claims = [
+    "C1,£50 cash,Hall,2027-01-04",
+    "C2,Black bag with red strap,Hall,2027-01-04",
+    "C3,Small leather wallet,Hall,2027-01-04",
+  ]
+  items = [
+    "F1,£20.50 cash,Hall,2027-01-04",
+    "F2,Red bag with black strap,Hall,2027-01-04",
+    "F3,Large plastic wallet,Hall,2027-01-04",
+  ]
+  expect report_on(claims, items) == """
+    Claim C1: £50 cash (lost 2027-01-04 at Hall)
+      MATCH: F1
+      1. F1, score 91: £20.50 cash
+           description 51: both say £, 50, cash; only the item says 20
+           place 25: found at Hall, the same place
+           date 15: found 2027-01-04, the same day
+
+    Claim C2: Black bag with red strap (lost 2027-01-04 at Hall)
+      MATCH: F2
+      1. F2, score 100: Red bag with black strap
+           description 60: both say black, bag, red, strap
+           place 25: found at Hall, the same place
+           date 15: found 2027-01-04, the same day
+
+    Claim C3: Small leather wallet (lost 2027-01-04 at Hall)
+      MATCH: F3
+      1. F3, score 70: Large plastic wallet
+           description 30: both say wallet; only the claim says small, leather; only the item says large, plastic
+           place 25: found at Hall, the same place
+           date 15: found 2027-01-04, the same day
+
+    3 claims: 3 matched, 0 held for review, 0 with no match
+
+    """
+}
+
+test "a vague claim can beat a detailed one, no loss is too old, and not known is a place" {
+  claims = [
+    "C1,Wallet,Hall,2027-01-04",
+    "C2,Black wallet with driving licence and bank cards,Hall,2027-01-04",
+    "C3,Hat,not known,2021-01-04",
+  ]
+  items = ["F1,Black wallet,Hall,2027-01-04", "F2,Hat,Not known,2027-01-04"]
+  expect report_on(claims, items) == """
+    Claim C1: Wallet (lost 2027-01-04 at Hall)
+      MATCH: F1
+      1. F1, score 88: Black wallet
+           description 48: both say wallet; only the item says black
+           place 25: found at Hall, the same place
+           date 15: found 2027-01-04, the same day
+
+    Claim C2: Black wallet with driving licence and bank cards (lost 2027-01-04 at Hall)
+      REVIEW: the best item, F1, is a poor fit
+      1. F1, score 65: Black wallet
+           description 25: both say black, wallet; only the claim says driving, licence, bank, cards
+           place 25: found at Hall, the same place
+           date 15: found 2027-01-04, the same day
+
+    Claim C3: Hat (lost 2021-01-04 at not known)
+      MATCH: F2
+      1. F2, score 85: Hat
+           description 60: both say hat
+           place 25: found at Not known, the same place
+           date 0: found 2027-01-04, 2,191 days later
+
+    3 claims: 2 matched, 1 held for review, 0 with no match
+
+    """
+}
+
+test "control characters are replaced in a claim's lines and in the closing ones" {
+  claims = ["C1,\"Laptop, 13\"\" screen\",Hall,2027-01-04"]
+  items = ["F1,Laptop\u{7}13 screen,Hall,2027-01-04", "F\u{1b}2,Small and black,Hall,2027-01-04"]
+  expect report_on(claims, items) == """
+    Claim C1: Laptop, 13" screen (lost 2027-01-04 at Hall)
+      MATCH: F1
+      1. F1, score 100: Laptop\u{fffd}13 screen
+           description 60: both say laptop, 13, screen
+           place 25: found at Hall, the same place
+           date 15: found 2027-01-04, the same day
+
+    1 claim: 1 matched, 0 held for review, 0 with no match
+    Items that name no thing, and so are never offered: F\u{fffd}2
+
+    """
+}
