@@ -1,4 +1,5 @@
 // Decides what to do with each claim: match it to an item, or hold it for a person to review.
+// guarantees.stet, swapping.stet and ignoring.stet prove more from the claims here.
 import ./decided { Decided }
 import ./decisions { Decision }
 import ./descriptions { Kinds }
@@ -44,24 +45,6 @@ pub fn Office.new(
   }
 }
 
-spec fn are_facts_of(
-  facts: [Facts],
-  records: [Record],
-  synonyms: Synonyms,
-  ignored: [Word],
-) -> Bool {
-  facts.size == records.size and every at, record in records {
-    facts[at].date == record.date
-      and (if nobody_knows(record.place_words, synonyms) {
-        facts[at].place.is_empty()
-      } else {
-        facts[at].place == synonyms.meanings_of(record.place_words)
-      })
-      and facts[at].terms
-        == Kinds.new(synonyms, ignored).terms(synonyms.meanings_of(record.description_words))
-  }
-}
-
 pub type Verdict =
   | no_thing  // the claim's description names no thing
   | no_match
@@ -92,6 +75,26 @@ pub fn Office.open_claims(self) -> List<Size> {
   }
 
   open
+}
+
+// Returns the positions of the items that are still here, but that no claim could ever be offered.
+pub fn Office.items_naming_no_thing(self) -> List<Size> {
+  claim every item in result { item < @items.size }
+  claim every item, found in @items {
+    result.has(item) == (not has_a_thing(found) and not @decided.is_gone(item))
+  }
+
+  // They're in the order of their file, each once.
+  claim every later in 1..result.size { result[later - 1] < result[later] }
+
+  var vague = List<Size>()
+  for item, found in @items {
+    if not descriptions.names_a_thing(found.terms) and not @decided.is_gone(item) {
+      vague.push(item)
+    }
+  }
+
+  vague
 }
 
 // `at` is the claim's position. A closed claim has no outcome, since it contests nothing and so
@@ -198,197 +201,6 @@ pub fn Office.decide(self, at: Size) -> Outcome {
   Outcome { candidates, verdict, already_gone: @already_gone(at, ranked, candidates) }
 }
 
-// Returns the positions of the items that are still here, but that no claim could ever be offered.
-pub fn Office.items_naming_no_thing(self) -> List<Size> {
-  claim every item in result { item < @items.size }
-  claim every item, found in @items {
-    result.has(item) == (not has_a_thing(found) and not @decided.is_gone(item))
-  }
-
-  // They're in the order of their file, each once.
-  claim every later in 1..result.size { result[later - 1] < result[later] }
-
-  var vague = List<Size>()
-  for item, found in @items {
-    if not descriptions.names_a_thing(found.terms) and not @decided.is_gone(item) {
-      vague.push(item)
-    }
-  }
-
-  vague
-}
-
-// Is true if this claim and this item fit each other clearly worse than `best` does, or not at all,
-// or if a decision keeps them apart.
-spec fn Office.falls_short(self, at: Size, item: Size, best: Candidate) -> Bool {
-  if @decided.is_closed(at) or @decided.is_gone(item) or @decided.is_rejected(at, item) {
-    true
-  } else if ranking.score(@claims[at], @items[item], @nearby) is some(score) {
-    score.total() + @margin < best.score.total()
-  } else {
-    true
-  }
-}
-
-// Is true if `rivals` has just the other claims that don't fall short, each once and in order.
-spec fn Office.are_the_rivals(self, rivals: [Size], at: Size, best: Candidate) -> Bool {
-  (every rival in rivals { rival < @claims.size })
-    and (every later in 1..rivals.size { rivals[later - 1] < rivals[later] })
-    and every other in 0..@claims.size {
-      rivals.has(other) == (other != at and not @falls_short(other, best.item, best))
-    }
-}
-
-// The item's score, if it has gone, is a good fit for the claim, and wasn't rejected by it.
-spec fn Office.missed_score(self, at: Size, item: Size) -> Score? {
-  if @decided.is_gone(item)
-      and not @decided.is_rejected(at, item)
-      and ranking.score(@claims[at], @items[item], @nearby) is some(score)
-      and score.total() >= 65
-      and score.description >= 30 {
-    score
-  } else {
-    none
-  }
-}
-
-spec fn has_a_thing(facts: Facts) -> Bool {
-  any term in facts.terms { term.kind == :thing }
-}
-
-spec fn names_every_thing(one: Facts, other: Facts) -> Bool {
-  every term in other.terms { term.kind != :thing or one.terms.has(term) }
-}
-
-pub proof fn no_item_is_matched_twice(office: Office, one: Size, other: Size) {
-  require one < other < office.claims.size
-  require not office.decided.is_closed(one) and not office.decided.is_closed(other)
-
-  spec first = office.decide(one)
-  spec second = office.decide(other)
-  claim if first.verdict is :matched and second.verdict is :matched {
-    first.candidates[0].item != second.candidates[0].item
-  }
-}
-
-// A match is always the first item of the ranking, so this covers matches too.
-pub proof fn only_what_is_left_is_ranked(
-  claims: [Record],
-  items: [Record],
-  synonyms: Synonyms,
-  ignored: [Word],
-  nearby: Nearby,
-  decisions: [Decision],
-  margin: Margin,
-  at: Size,
-) {
-  require at < claims.size and not decided.closes(decisions, at)
-
-  spec office = Office.new(claims, items, synonyms, ignored, nearby, decisions, margin)
-
-  // I'm never offered what has gone, what I've rejected, or what was found before I lost mine.
-  claim every offer in office.decide(at).candidates {
-    not decided.removes(decisions, offer.item)
-      and not decisions.has(:rejected(at, offer.item))
-      and claims[at].date <= items[offer.item].date
-  }
-
-  // No other decision hides an item that could be mine.
-  claim every item, found in office.items {
-    if ranking.could_be(office.claims[at], found)
-        and not decided.removes(decisions, item)
-        and not decisions.has(:rejected(at, item)) {
-      any offer in office.decide(at).candidates { offer.item == item }
-    }
-  }
-}
-
-// The two lists may differ in any of one person's rejections, and in the order of their rows.
-pub proof fn rejecting_changes_no_other_ranking(
-  claims: [Record],
-  items: [Record],
-  synonyms: Synonyms,
-  ignored: [Word],
-  nearby: Nearby,
-  before: [Decision],
-  after: [Decision],
-  margin: Margin,
-  rejecter: Size,
-  at: Size,
-) {
-  require at < claims.size and at != rejecter and not decided.closes(before, at)
-  require every decision in before { after.has(decision) or is_rejection_by(decision, rejecter) }
-  require every decision in after { before.has(decision) or is_rejection_by(decision, rejecter) }
-
-  spec first = Office.new(claims, items, synonyms, ignored, nearby, before, margin)
-  spec second = Office.new(claims, items, synonyms, ignored, nearby, after, margin)
-  claim not decided.closes(after, at)
-    and first.decide(at).candidates == second.decide(at).candidates
-
-  // Both offices start from the same ranking, and take the same items out of it.
-  prove identical(first.claims, second.claims) and identical(first.items, second.items)
-  filter_same(
-    ranking.rank(first.claims[at], first.items, nearby),
-    offer => first.decided.is_left(at, offer.item),
-    offer => second.decided.is_left(at, offer.item),
-  )
-}
-
-spec fn is_rejection_by(decision: Decision, rejecter: Size) -> Bool {
-  decision is :rejected(at, _) and at == rejecter
-}
-
-// The unknown place may be the claim's or the item's, and the list of nearby places may name it.
-pub proof fn unknown_places_earn_nothing(
-  claims: [Record],
-  items: [Record],
-  synonyms: Synonyms,
-  ignored: [Word],
-  nearby: Nearby,
-  decisions: [Decision],
-  margin: Margin,
-  at: Size,
-) {
-  require at < claims.size and not decided.closes(decisions, at)
-
-  spec office = Office.new(claims, items, synonyms, ignored, nearby, decisions, margin)
-  claim every offer in office.decide(at).candidates {
-    if nobody_knows(claims[at].place_words, synonyms)
-        or nobody_knows(items[offer.item].place_words, synonyms) {
-      offer.score.closeness.points == 0
-    }
-  }
-}
-
-// Is true if a place's name is blank, or means just "unknown" or "N/A".
-spec fn nobody_knows(name: [Word], synonyms: Synonyms) -> Bool {
-  match name {
-    [] => true
-    [word] => synonyms.meaning(word.stem) == synonyms.meaning("unknown")
-    [first, second] => {
-      synonyms.meaning(first.stem) == synonyms.meaning("n")
-        and synonyms.meaning(second.stem) == synonyms.meaning("a")
-    }
-    else => false
-  }
-}
-
-// So counting the items that come close says how far down the ranking they go.
-proof fn close_ones_come_first(office: Office, ranked: [Candidate], best: Score) {
-  require every later in 0..ranked.size {
-    every earlier in 0..later { ranked[earlier].score.total() >= ranked[later].score.total() }
-  }
-
-  claim every position, offer in ranked {
-    office.comes_close(offer.score, best)
-      == (position < ranked.count(each => office.comes_close(each.score, best)))
-  }
-
-  if ranked.size > 0 {
-    close_ones_come_first(office, ranked[..ranked.size - 1], best)
-  }
-}
-
 fn Office.verdict(self, at: Size, candidates: [Candidate]) -> Verdict {
   if not descriptions.names_a_thing(@claims[at].terms) { return :no_thing }
 
@@ -447,4 +259,93 @@ fn Office.rivals(self, at: Size, best: Candidate) -> List<Size> {
   }
 
   rivals
+}
+
+spec fn are_facts_of(
+  facts: [Facts],
+  records: [Record],
+  synonyms: Synonyms,
+  ignored: [Word],
+) -> Bool {
+  facts.size == records.size and every at, record in records {
+    facts[at].date == record.date
+      and (if nobody_knows(record.place_words, synonyms) {
+        facts[at].place.is_empty()
+      } else {
+        facts[at].place == synonyms.meanings_of(record.place_words)
+      })
+      and facts[at].terms
+        == Kinds.new(synonyms, ignored).terms(synonyms.meanings_of(record.description_words))
+  }
+}
+
+// Is true if a place's name is blank, or means just "unknown" or "N/A".
+pub spec fn nobody_knows(name: [Word], synonyms: Synonyms) -> Bool {
+  match name {
+    [] => true
+    [word] => synonyms.meaning(word.stem) == synonyms.meaning("unknown")
+    [first, second] => {
+      synonyms.meaning(first.stem) == synonyms.meaning("n")
+        and synonyms.meaning(second.stem) == synonyms.meaning("a")
+    }
+    else => false
+  }
+}
+
+// Is true if this claim and this item fit each other clearly worse than `best` does, or not at all,
+// or if a decision keeps them apart.
+spec fn Office.falls_short(self, at: Size, item: Size, best: Candidate) -> Bool {
+  if @decided.is_closed(at) or @decided.is_gone(item) or @decided.is_rejected(at, item) {
+    true
+  } else if ranking.score(@claims[at], @items[item], @nearby) is some(score) {
+    score.total() + @margin < best.score.total()
+  } else {
+    true
+  }
+}
+
+// Is true if `rivals` has just the other claims that don't fall short, each once and in order.
+spec fn Office.are_the_rivals(self, rivals: [Size], at: Size, best: Candidate) -> Bool {
+  (every rival in rivals { rival < @claims.size })
+    and (every later in 1..rivals.size { rivals[later - 1] < rivals[later] })
+    and every other in 0..@claims.size {
+      rivals.has(other) == (other != at and not @falls_short(other, best.item, best))
+    }
+}
+
+// The item's score, if it has gone, is a good fit for the claim, and wasn't rejected by it.
+spec fn Office.missed_score(self, at: Size, item: Size) -> Score? {
+  if @decided.is_gone(item)
+      and not @decided.is_rejected(at, item)
+      and ranking.score(@claims[at], @items[item], @nearby) is some(score)
+      and score.total() >= 65
+      and score.description >= 30 {
+    score
+  } else {
+    none
+  }
+}
+
+spec fn has_a_thing(facts: Facts) -> Bool {
+  any term in facts.terms { term.kind == :thing }
+}
+
+spec fn names_every_thing(one: Facts, other: Facts) -> Bool {
+  every term in other.terms { term.kind != :thing or one.terms.has(term) }
+}
+
+// So counting the items that come close says how far down the ranking they go.
+proof fn close_ones_come_first(office: Office, ranked: [Candidate], best: Score) {
+  require every later in 0..ranked.size {
+    every earlier in 0..later { ranked[earlier].score.total() >= ranked[later].score.total() }
+  }
+
+  claim every position, offer in ranked {
+    office.comes_close(offer.score, best)
+      == (position < ranked.count(each => office.comes_close(each.score, best)))
+  }
+
+  if ranked.size > 0 {
+    close_ones_come_first(office, ranked[..ranked.size - 1], best)
+  }
 }

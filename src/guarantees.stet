@@ -1,0 +1,110 @@
+// The proofs of what a claimant can rely on: which items they're offered, and that nobody else is
+// matched to the same one.
+import ./decided
+import ./decisions { Decision }
+import ./office { Margin, Office, nobody_knows }
+import ./places { Nearby }
+import ./ranking
+import ./records { Record }
+import ./synonyms { Synonyms }
+import ./words { Word }
+
+pub proof fn no_item_is_matched_twice(office: Office, one: Size, other: Size) {
+  require one < other < office.claims.size
+  require not office.decided.is_closed(one) and not office.decided.is_closed(other)
+
+  spec first = office.decide(one)
+  spec second = office.decide(other)
+  claim if first.verdict is :matched and second.verdict is :matched {
+    first.candidates[0].item != second.candidates[0].item
+  }
+}
+
+// A match is always the first item of the ranking, so this covers matches too.
+pub proof fn only_what_is_left_is_ranked(
+  claims: [Record],
+  items: [Record],
+  synonyms: Synonyms,
+  ignored: [Word],
+  nearby: Nearby,
+  decisions: [Decision],
+  margin: Margin,
+  at: Size,
+) {
+  require at < claims.size and not decided.closes(decisions, at)
+
+  spec office = Office.new(claims, items, synonyms, ignored, nearby, decisions, margin)
+
+  // I'm never offered what has gone, what I've rejected, or what was found before I lost mine.
+  claim every offer in office.decide(at).candidates {
+    not decided.removes(decisions, offer.item)
+      and not decisions.has(:rejected(at, offer.item))
+      and claims[at].date <= items[offer.item].date
+  }
+
+  // No other decision hides an item that could be mine.
+  claim every item, found in office.items {
+    if ranking.could_be(office.claims[at], found)
+        and not decided.removes(decisions, item)
+        and not decisions.has(:rejected(at, item)) {
+      any offer in office.decide(at).candidates { offer.item == item }
+    }
+  }
+}
+
+// The two lists may differ in any of one person's rejections, and in the order of their rows.
+pub proof fn rejecting_changes_no_other_ranking(
+  claims: [Record],
+  items: [Record],
+  synonyms: Synonyms,
+  ignored: [Word],
+  nearby: Nearby,
+  before: [Decision],
+  after: [Decision],
+  margin: Margin,
+  rejecter: Size,
+  at: Size,
+) {
+  require at < claims.size and at != rejecter and not decided.closes(before, at)
+  require every decision in before { after.has(decision) or is_rejection_by(decision, rejecter) }
+  require every decision in after { before.has(decision) or is_rejection_by(decision, rejecter) }
+
+  spec first = Office.new(claims, items, synonyms, ignored, nearby, before, margin)
+  spec second = Office.new(claims, items, synonyms, ignored, nearby, after, margin)
+  claim not decided.closes(after, at)
+    and first.decide(at).candidates == second.decide(at).candidates
+
+  // Both offices start from the same ranking, and take the same items out of it.
+  prove identical(first.claims, second.claims) and identical(first.items, second.items)
+  filter_same(
+    ranking.rank(first.claims[at], first.items, nearby),
+    offer => first.decided.is_left(at, offer.item),
+    offer => second.decided.is_left(at, offer.item),
+  )
+}
+
+spec fn is_rejection_by(decision: Decision, rejecter: Size) -> Bool {
+  decision is :rejected(at, _) and at == rejecter
+}
+
+// The unknown place may be the claim's or the item's, and the list of nearby places may name it.
+pub proof fn unknown_places_earn_nothing(
+  claims: [Record],
+  items: [Record],
+  synonyms: Synonyms,
+  ignored: [Word],
+  nearby: Nearby,
+  decisions: [Decision],
+  margin: Margin,
+  at: Size,
+) {
+  require at < claims.size and not decided.closes(decisions, at)
+
+  spec office = Office.new(claims, items, synonyms, ignored, nearby, decisions, margin)
+  claim every offer in office.decide(at).candidates {
+    if nobody_knows(claims[at].place_words, synonyms)
+        or nobody_knows(items[offer.item].place_words, synonyms) {
+      offer.score.closeness.points == 0
+    }
+  }
+}
