@@ -192,21 +192,18 @@ pub fn Office.decide(self, at: Size) -> Outcome {
   candidates = ranked.filter(offer => @decided.is_left(at, offer.item))
   proof if candidates is [best, ..] { close_ones_come_first(self, candidates, best.score) }
 
-  verdict = if candidates.is_empty() and not ranked.is_empty() {
-    Verdict.none_left
-  } else {
-    @verdict(at, candidates)
-  }
-
+  verdict = @verdict(at, ranked, candidates)
   Outcome { candidates, verdict, already_gone: @already_gone(at, ranked, candidates) }
 }
 
-fn Office.verdict(self, at: Size, candidates: [Candidate]) -> Verdict {
+// `ranked` is the claim's ranking before any decision, and `left` is what remains of it.
+fn Office.verdict(self, at: Size, ranked: [Candidate], left: [Candidate]) -> Verdict {
   if not descriptions.names_a_thing(@claims[at].terms) { return :no_thing }
+  if ranked.is_empty() { return :no_match }
 
-  best = candidates.first() else return :no_match
-  if candidates.get(1) is some(next) and @comes_close(next.score, best.score) {
-    return :near_tie(candidates.count(each => @comes_close(each.score, best.score)))
+  best = left.first() else return :none_left
+  if left.get(1) is some(next) and @comes_close(next.score, best.score) {
+    return :near_tie(left.count(each => @comes_close(each.score, best.score)))
   }
 
   if not is_good_fit(best.score) { return :poor_fit }
@@ -220,7 +217,7 @@ fn Office.verdict(self, at: Size, candidates: [Candidate]) -> Verdict {
   :matched
 }
 
-// `ranked` is the claim's ranking before any decision, and `left` is what remains of it.
+// Returns the gone item to warn of. `ranked` and `left` are as for `verdict`.
 fn Office.already_gone(self, at: Size, ranked: [Candidate], left: [Candidate]) -> Candidate? {
   gone = try ranked.first_where(offer => {
     is_good_fit(offer.score)
