@@ -106,10 +106,9 @@ pub fn Office.decide(self, at: Size) -> Outcome {
   claim result.candidates
     == ranking.rank(@claims[at], @items, @nearby).filter(offer => @decided.is_left(at, offer.item))
   claim (result.verdict is :no_thing | :no_match | :none_left) == result.candidates.is_empty()
-  claim (result.verdict is :no_thing) == not has_a_thing(@claims[at])
 
-  // Nobody is sent away for a description that no item could have fitted.
-  claim if result.verdict is :no_match | :none_left { has_a_thing(@claims[at]) }
+  // A description that no item could have fitted is held for review, and so never gets NO MATCH.
+  claim (result.verdict is :no_thing) == not has_a_thing(@claims[at])
 
   // Decisions are given as the reason just when there would have been something to rank.
   claim (result.verdict is :none_left)
@@ -241,6 +240,9 @@ fn Office.rivals(self, at: Size, best: Candidate) -> List<Size> {
   require best.item < @items.size
 
   claim @are_the_rivals(result, at, best)
+
+  // This follows from the claim above, but `decide`'s proof can't find that step by itself when it
+  // shows which items get past a contest.
   claim result.is_empty()
     == every other in 0..@claims.size { other == at or @falls_short(other, best.item, best) }
 
