@@ -1,9 +1,7 @@
 // The proofs that ignored words count for nothing in a description, and change nothing else.
-import ./decided
-import ./decisions { Decision }
 import ./descriptions { Kinds, is_ignored }
+import ./inputs { Inputs }
 import ./office { Margin, Office }
-import ./places { Nearby }
 import ./ranking { Facts }
 import ./records { Record }
 import ./synonyms { Synonyms }
@@ -11,45 +9,34 @@ import ./words { Word }
 
 // Any number of ignored words may be added at once, anywhere in the descriptions of both files.
 pub proof fn adding_ignored_words_changes_no_outcome(
-  claims: [Record],
-  longer_claims: [Record],
-  items: [Record],
-  longer_items: [Record],
-  synonyms: Synonyms,
-  ignored: [Word],
-  nearby: Nearby,
-  decisions: [Decision],
+  inputs: Inputs,
+  longer_claims: List<Record>,
+  longer_items: List<Record>,
   margin: Margin,
   at: Size,
 ) {
-  require differ_in_ignored_words(claims, longer_claims, synonyms, ignored)
-  require differ_in_ignored_words(items, longer_items, synonyms, ignored)
-  require at < claims.size and not decided.closes(decisions, at)
+  require differ_in_ignored_words(inputs.claims, longer_claims, inputs.synonyms, inputs.ignored)
+  require differ_in_ignored_words(inputs.items, longer_items, inputs.synonyms, inputs.ignored)
+  require inputs.is_open(at)
 
-  claim Office.new(claims, items, synonyms, ignored, nearby, decisions, margin).decide(at)
-    == Office.new(longer_claims, longer_items, synonyms, ignored, nearby, decisions, margin)
-      .decide(at)
+  spec longer = Inputs { ..inputs, claims: longer_claims, items: longer_items }
+  claim Office.new(inputs, margin).decide(at) == Office.new(longer, margin).decide(at)
 
-  same_facts(claims, longer_claims, synonyms, ignored)
-  same_facts(items, longer_items, synonyms, ignored)
+  same_facts(inputs.claims, longer_claims, inputs.synonyms, inputs.ignored)
+  same_facts(inputs.items, longer_items, inputs.synonyms, inputs.ignored)
 }
 
-// The two lists may differ in any way, and either may be empty.
+// `other_words` may differ from the ignored words in any way, and either list may be empty.
 pub proof fn ignoring_changes_no_points_for_place_or_date(
-  claims: [Record],
-  items: [Record],
-  synonyms: Synonyms,
-  before: [Word],
-  after: [Word],
-  nearby: Nearby,
-  decisions: [Decision],
+  inputs: Inputs,
+  other_words: List<Word>,
   margin: Margin,
   at: Size,
 ) {
-  require at < claims.size and not decided.closes(decisions, at)
+  require inputs.is_open(at)
 
-  spec first = Office.new(claims, items, synonyms, before, nearby, decisions, margin)
-  spec second = Office.new(claims, items, synonyms, after, nearby, decisions, margin)
+  spec first = Office.new(inputs, margin)
+  spec second = Office.new(Inputs { ..inputs, ignored: other_words }, margin)
   claim every one in first.decide(at).candidates {
     every other in second.decide(at).candidates {
       if one.item == other.item {
@@ -61,7 +48,9 @@ pub proof fn ignoring_changes_no_points_for_place_or_date(
 
   // Both offices have the same places. Without this step, the proof takes a long search.
   prove identical(first.claims[at].place, second.claims[at].place)
-    and every item in 0..items.size { identical(first.items[item].place, second.items[item].place) }
+    and every item in 0..inputs.items.size {
+      identical(first.items[item].place, second.items[item].place)
+    }
 }
 
 proof fn same_facts(records: [Record], longer: [Record], synonyms: Synonyms, ignored: [Word]) {

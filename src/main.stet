@@ -5,11 +5,12 @@ import io
 import system
 import ./decisions
 import ./ignore_list
+import ./inputs { Inputs }
 import ./office { Margin }
 import ./places
 import ./problem { Problem }
 import ./records
-import ./report { Inputs, Top }
+import ./report { Top }
 import ./synonyms
 
 // Ranks found items against lost property claims, and holds close calls for review.

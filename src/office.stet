@@ -1,8 +1,8 @@
 // Decides what to do with each claim: match it to an item, or hold it for a person to review.
 // guarantees.stet, swapping.stet and ignoring.stet prove more from the claims here.
 import ./decided { Decided }
-import ./decisions { Decision }
 import ./descriptions { Kinds }
+import ./inputs { Inputs }
 import ./places { Nearby }
 import ./ranking { Candidate, Facts, Score }
 import ./records { Record }
@@ -20,27 +20,19 @@ pub data Office {
   margin: Margin,
 }
 
-pub fn Office.new(
-  claims: [Record],
-  items: [Record],
-  synonyms: Synonyms,
-  ignored: [Word],
-  take nearby: Nearby,
-  decisions: [Decision],
-  margin: Margin,
-) -> Office {
+pub fn Office.new(inputs: Inputs, margin: Margin) -> Office {
   // Every record keeps its position, its date and its words, and the two files don't change sides.
-  claim are_facts_of(result.claims, claims, synonyms, ignored)
-    and are_facts_of(result.items, items, synonyms, ignored)
-  claim result.margin == margin and identical(result.nearby, old nearby)
-  claim identical(result.decided, Decided.of(decisions))
+  claim are_facts_of(result.claims, inputs.claims, inputs.synonyms, inputs.ignored)
+    and are_facts_of(result.items, inputs.items, inputs.synonyms, inputs.ignored)
+  claim result.margin == margin and identical(result.nearby, inputs.nearby)
+  claim identical(result.decided, Decided.of(inputs.decisions_made()))
 
-  kinds = Kinds.new(synonyms, ignored)
+  kinds = Kinds.new(inputs.synonyms, inputs.ignored)
   Office {
-    claims: claims.map(record => Facts.of(record, synonyms, kinds)),
-    items: items.map(record => Facts.of(record, synonyms, kinds)),
-    nearby,
-    decided: Decided.of(decisions),
+    claims: inputs.claims.map(record => Facts.of(record, inputs.synonyms, kinds)),
+    items: inputs.items.map(record => Facts.of(record, inputs.synonyms, kinds)),
+    nearby: inputs.nearby,
+    decided: Decided.of(inputs.decisions_made()),
     margin,
   }
 }

@@ -1,3 +1,4 @@
+import ./decisions { Decision }
 import ./samples { facts }
 
 fn verdicts(claims: [Facts], items: [Facts], margin: Margin = 10) -> List<Verdict> {

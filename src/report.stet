@@ -3,21 +3,10 @@
 import printf
 import ./decisions { Decision }
 import ./descriptions { Term }
+import ./inputs { Inputs }
 import ./office { Margin, Office, Outcome }
-import ./places { Nearby }
 import ./ranking { Candidate, Score }
 import ./records { Record }
-import ./synonyms { Synonyms }
-import ./words { Word }
-
-pub data Inputs {
-  claims: List<Record>,
-  items: List<Record>,
-  synonyms: Synonyms,
-  ignored: List<Word>,
-  nearby: Nearby,
-  decisions: List<Decision>?,  // none if the clerk named no file of them
-}
 
 // How many items to list for a claim. All that are in a near tie are listed, however many.
 pub type Top = Int where it >= 1
@@ -26,15 +15,7 @@ type Report { inputs: read Inputs, office: Office, top: Top }
 
 // Passes the text to `add` a claim at a time, since a long report needn't be held in memory.
 pub fn write<E>(inputs: Inputs, margin: Margin, top: Top, add: fn([u8]) fails E) {
-  office = Office.new(
-    inputs.claims,
-    inputs.items,
-    inputs.synonyms,
-    inputs.ignored,
-    inputs.nearby,
-    inputs.decisions else [],
-    margin,
-  )
+  office = Office.new(inputs, margin)
   report = Report { inputs, office, top }
   open = office.open_claims()
   var matched = 0, held = 0, unmatched = 0

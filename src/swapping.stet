@@ -1,8 +1,7 @@
 // The proof that swapping words for their synonyms never changes a ranking or a verdict.
-import ./decided
-import ./decisions { Decision }
 import ./descriptions { Kinds }
 import ./groups { Group }
+import ./inputs { Inputs }
 import ./office { Margin, Office }
 import ./places { Nearby }
 import ./ranking { Facts }
@@ -12,57 +11,44 @@ import ./words { Word }
 
 // Any number of words may be swapped at once, in the descriptions and places of both files.
 pub proof fn swapping_changes_no_outcome(
-  claims: [Record],
-  swapped_claims: [Record],
-  items: [Record],
-  swapped_items: [Record],
-  synonyms: Synonyms,
-  ignored: [Word],
-  nearby: Nearby,
-  decisions: [Decision],
+  inputs: Inputs,
+  swapped_claims: List<Record>,
+  swapped_items: List<Record>,
   margin: Margin,
   at: Size,
 ) {
-  require records_agree(claims, swapped_claims, synonyms)
-  require records_agree(items, swapped_items, synonyms)
-  require at < claims.size and not decided.closes(decisions, at)
+  require records_agree(inputs.claims, swapped_claims, inputs.synonyms)
+  require records_agree(inputs.items, swapped_items, inputs.synonyms)
+  require inputs.is_open(at)
 
-  claim Office.new(claims, items, synonyms, ignored, nearby, decisions, margin).decide(at)
-    == Office.new(swapped_claims, swapped_items, synonyms, ignored, nearby, decisions, margin)
-      .decide(at)
+  spec swapped = Inputs { ..inputs, claims: swapped_claims, items: swapped_items }
+  claim Office.new(inputs, margin).decide(at) == Office.new(swapped, margin).decide(at)
 
-  same_facts(claims, swapped_claims, synonyms, Kinds.new(synonyms, ignored))
-  same_facts(items, swapped_items, synonyms, Kinds.new(synonyms, ignored))
+  spec kinds = Kinds.new(inputs.synonyms, inputs.ignored)
+  same_facts(inputs.claims, swapped_claims, inputs.synonyms, kinds)
+  same_facts(inputs.items, swapped_items, inputs.synonyms, kinds)
 }
 
 // The same holds of the descriptions and places as they're typed in the two files.
 pub proof fn retyping_changes_no_outcome(
-  claims: [Record],
-  retyped_claims: [Record],
-  items: [Record],
-  retyped_items: [Record],
-  synonyms: Synonyms,
-  ignored: [Word],
-  nearby: Nearby,
-  decisions: [Decision],
+  inputs: Inputs,
+  retyped_claims: List<Record>,
+  retyped_items: List<Record>,
   margin: Margin,
   at: Size,
 ) {
-  require cells_agree(claims, retyped_claims, synonyms)
-  require cells_agree(items, retyped_items, synonyms)
-  require at < claims.size and not decided.closes(decisions, at)
+  require cells_agree(inputs.claims, retyped_claims, inputs.synonyms)
+  require cells_agree(inputs.items, retyped_items, inputs.synonyms)
+  require inputs.is_open(at)
 
-  claim Office.new(claims, items, synonyms, ignored, nearby, decisions, margin).decide(at)
-    == Office.new(retyped_claims, retyped_items, synonyms, ignored, nearby, decisions, margin)
-      .decide(at)
+  spec retyped = Inputs { ..inputs, claims: retyped_claims, items: retyped_items }
+  claim Office.new(inputs, margin).decide(at) == Office.new(retyped, margin).decide(at)
 
-  retyped_records_agree(claims, retyped_claims, synonyms)
+  retyped_records_agree(inputs.claims, retyped_claims, inputs.synonyms)
 
   // Once both files' words agree, the proof above applies.
-  retyped_records_agree(items, retyped_items, synonyms)
-  swapping_changes_no_outcome(
-    claims, retyped_claims, items, retyped_items, synonyms, ignored, nearby, decisions, margin, at,
-  )
+  retyped_records_agree(inputs.items, retyped_items, inputs.synonyms)
+  swapping_changes_no_outcome(inputs, retyped_claims, retyped_items, margin, at)
 }
 
 // Swapping words in the list of nearby places changes nothing either.
