@@ -88,9 +88,10 @@ fn run(options: Options) {
   ignored = load(options.ignore, text => ignore_list.read(text))
   items = load(options.found, text => records.read(text, :items))
   claims = load(options.claims, text => records.read(text, :claims))
-  decided = options.decisions.map(file => load(file, text => decisions.read(text, claims, items)))
+  decisions_made =
+    options.decisions.map(file => load(file, text => decisions.read(text, claims, items)))
 
-  inputs = Inputs { claims, items, synonyms: known, ignored, nearby, decisions: decided }
+  inputs = Inputs { claims, items, synonyms: known, ignored, nearby, decisions: decisions_made }
   io.with_stdout(add => report.write(inputs, options.margin, options.top, add)) catch e {
     fail Failure.write_failed("the report is incomplete: {e}")
   }

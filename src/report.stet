@@ -4,7 +4,7 @@ import printf
 import ./decisions { Decision }
 import ./descriptions { Term }
 import ./inputs { Inputs }
-import ./office { Margin, Office, Outcome }
+import ./office { Margin, Office, Outcome, Verdict }
 import ./ranking { Candidate, Score }
 import ./records { Record }
 
@@ -15,33 +15,54 @@ type Report { inputs: read Inputs, office: Office, top: Top }
 
 // Passes the text to `add` a claim at a time, since a long report needn't be held in memory.
 pub fn write<E>(inputs: Inputs, margin: Margin, top: Top, add: fn([u8]) fails E) {
-  office = Office.new(inputs, margin)
-  report = Report { inputs, office, top }
-  open = office.open_claims()
-  var matched = 0, held = 0, unmatched = 0
-  for at in open {
-    outcome = office.decide(at)
-    match outcome.verdict {
-      :matched => matched += 1
-      :no_thing | :near_tie(_) | :poor_fit | :contested(_) | :different_thing => held += 1
-      :no_match | :none_left => unmatched += 1
-    }
-
-    // The public writes the descriptions, and they mustn't be able to forge a line of the report.
-    for line in report.claim_lines(at, outcome) { add("{printf.replace_control_chars(line)}\n") }
+  report = Report { inputs, office: Office.new(inputs, margin), top }
+  var tally = Tally {}
+  for at in report.office.open_claims() {
+    outcome = report.office.decide(at)
+    tally.count(outcome.verdict)
+    write_lines(report.claim_lines(at, outcome), add)
     add("\n")
   }
 
-  add("{open.size.with_noun("claim", "claims")}: {matched.with_commas()} matched, ")
-  add("{held.with_commas()} held for review, {unmatched.with_commas()} with no match\n")
+  write_lines(report.closing_lines(tally), add)
+}
 
-  vague = office.items_naming_no_thing()
+// The public writes the descriptions, and they mustn't be able to forge a line of the report.
+fn write_lines<E>(lines: [Text], add: fn([u8]) fails E) {
+  for line in lines { add("{printf.replace_control_chars(line)}\n") }
+}
+
+// How many claims have had each kind of verdict.
+type Tally { matched: Int = 0, held: Int = 0, unmatched: Int = 0 }
+
+fn Tally.count(edit self, verdict: Verdict) {
+  match verdict {
+    :matched => @matched += 1
+    :no_thing | :near_tie(_) | :poor_fit | :contested(_) | :different_thing => @held += 1
+    :no_match | :none_left => @unmatched += 1
+  }
+}
+
+fn Tally.summary(self) -> Text {
+  claims = (@matched + @held + @unmatched).with_noun("claim", "claims")
+  "{claims}: {@matched.with_commas()} matched, {@held.with_commas()} held for review, "
+    + "{@unmatched.with_commas()} with no match"
+}
+
+fn Report.closing_lines(self, tally: Tally) -> List<Text> {
+  var lines: List<Text> = [tally.summary()]
+  vague = @office.items_naming_no_thing()
   if not vague.is_empty() {
-    ids = vague.map(item => inputs.items[item].id).join(", ")
-    add("Items that name no thing, and so are never offered: {printf.replace_control_chars(ids)}\n")
+    lines.push("Items that name no thing, and so are never offered: {@item_ids(vague)}")
   }
 
-  if inputs.decisions is some(decisions) { add("{decided_line(decisions)}\n") }
+  if @inputs.decisions is some(decisions) { lines.push(decided_line(decisions)) }
+
+  lines
+}
+
+fn Report.item_ids(self, items: [Size]) -> Text {
+  items.map(item => @inputs.items[item].id).join(", ")
 }
 
 fn decided_line(decisions: [Decision]) -> Text {
@@ -94,10 +115,7 @@ fn Report.claim_lines(self, at: Size, outcome: Outcome) -> List<Text> {
   }
 
   rejected = @office.decided.rejected_by(at)
-  if not rejected.is_empty() {
-    lines.push("  Rejected: {rejected.map(item => @inputs.items[item].id).join(", ")}")
-  }
-
+  if not rejected.is_empty() { lines.push("  Rejected: {@item_ids(rejected)}") }
   if outcome.already_gone is some(gone) { lines.push(@gone_line(gone)) }
 
   lines
