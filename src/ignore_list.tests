@@ -1,3 +1,5 @@
+import ./problem { Problem }
+
 fn stems(text: Str) -> Text { read(text).map(word => word.stem).join(" ") }
 
 test "a line has one or more words" {

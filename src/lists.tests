@@ -1,7 +1,6 @@
 // What holds of all three of the clerk's lists.
 import ./ignore_list
 import ./places
-import ./problem { Problem }
 import ./synonyms
 
 type File = synonyms | nearby | ignore
@@ -12,6 +11,48 @@ fn File.read(self, text: Str) {
     :nearby => _ = places.read(text, synonyms.read(""))
     :ignore => _ = ignore_list.read(text)
   }
+}
+
+// How many words each entry has, on each line that has entries.
+fn sizes(text: Str) -> List<List<Int>> {
+  var lines = List<List<Int>>()
+  each_line(text, (entries, _) => lines.push(entries.map(entry => Int(entry.size))))
+  lines
+}
+
+test "comments, blank lines and empty cells are skipped" {
+  expect "{sizes("# a \"comment\n\n,,\nbus stop, cafe,,\r\n")}" == "[[2, 1]]"
+}
+
+test "an entry may begin with # or be quoted" {
+  expect "{sizes("#12 bus,\"Hall, east end\"")}" == "[[2, 3]]"
+}
+
+test "a line that isn't a group is refused" {
+  expect each(File.synonyms, :nearby).read("a, b\n{each("a; b", "a, ?", "a, \"b")}") fails Problem {
+    line: 2,
+    ..,
+  }
+}
+
+test "a comment can't hide the lines after it, in a file whose lines end in CR alone" {
+  expect each(File.all).read("# Synonyms\rbag, sack\r") fails Problem {
+    line: 1,
+    message: "a CR isn't followed by an LF",
+  }
+
+  expect "{sizes("# Synonyms\r\nbag, sack\r\n# The end\r")}" == "[[1, 1]]"
+}
+
+test "a comment is still one when two saved lists are joined" {
+  expect "{sizes("\u{feff}wallet, billfold\n\u{feff}# purse, handbag\n")}" == "[[1, 1]]"
+}
+
+test "a line that looks like a comment is one" {
+  unseen = ["", "\u{feff}", "\u{200b}", "\u{200e}"]
+  indent = each("", " ", "\t", "\u{a0}", "\u{3000}")
+  space = each(" ", "\t", "\u{a0}", "\u{2009}", "\u{3000}")
+  expect sizes("\n{each(unseen)}{indent}#{each(unseen)}{space}purse, handbag").is_empty()
 }
 
 test "a # and a space are refused anywhere after the start of a line, even in quotes" {

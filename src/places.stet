@@ -1,5 +1,5 @@
 // The places that the clerk says are near one another.
-import ./groups { Group }
+import ./lists { Entry }
 import ./synonyms { Synonyms }
 import ./words { Word }
 
@@ -26,14 +26,25 @@ pub table Closeness | points: Int {
 // ends of a long platform would be near each other.
 pub type Nearby { lines: Map<Place, List<Int>> }
 
-pub fn read(text: Str, synonyms: Synonyms) -> Nearby { Nearby.of(groups.read(text), synonyms) }
+// The names on one line of the list.
+pub type Group = List<Entry>
+
+pub fn read(text: Str, synonyms: Synonyms) -> Nearby {
+  var groups = List<Group>()
+  lists.each_line(text, (entries, line) => {
+    lists.check_group(entries, line)
+    groups.push(entries)
+  })
+
+  Nearby.of(groups, synonyms)
+}
 
 pub fn Nearby.of(listed: [Group], synonyms: Synonyms) -> Nearby {
   Nearby { lines: lines_by_place(listed.map(group => places_in(group, synonyms))) }
 }
 
 pub fn places_in(group: Group, synonyms: Synonyms) -> List<Place> {
-  group.entries.map(name => synonyms.meanings_of(name))
+  group.map(name => synonyms.meanings_of(name))
 }
 
 fn lines_by_place(listed: [List<Place>]) -> Map<Place, List<Int>> {

@@ -1,9 +1,8 @@
 // The proof that swapping words for their synonyms never changes a ranking or a verdict.
 import ./descriptions { Kinds }
-import ./groups { Group }
 import ./inputs { Inputs }
 import ./office { Margin, Office }
-import ./places { Nearby }
+import ./places { Group, Nearby }
 import ./ranking { Facts }
 import ./records { Record }
 import ./synonyms { Synonyms }
@@ -54,9 +53,7 @@ pub proof fn retyping_changes_no_outcome(
 // Swapping words in the list of nearby places changes nothing either.
 pub proof fn swapping_keeps_places_near(lines: [Group], swapped: [Group], synonyms: Synonyms) {
   require lines.size == swapped.size
-  require every at in 0..lines.size {
-    entries_agree(lines[at].entries, swapped[at].entries, synonyms)
-  }
+  require every at in 0..lines.size { entries_agree(lines[at], swapped[at], synonyms) }
 
   claim identical(Nearby.of(lines, synonyms), Nearby.of(swapped, synonyms))
 

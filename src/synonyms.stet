@@ -1,6 +1,6 @@
-// The words that the clerk says mean the same thing.
-import ./groups
-import ./problem { Problem }
+// The words that mean the same thing: those that the clerk lists, and gray and grey, which always
+// do.
+import ./lists { Entry }
 import ./words { Word }
 
 // Maps each listed stem to its meaning, which is the one stem that stands for its whole group.
@@ -9,6 +9,11 @@ pub type Synonyms { meanings: Map<Text, Text> }
 
   // These are one color, whatever the clerk lists.
   claim @meaning("gray") == @meaning("grey")
+
+// What's known before the clerk lists anything: grey is another spelling of gray.
+fn Synonyms.built_in() -> Synonyms {
+  Synonyms { meanings: Map.of(["gray", "grey"], spelling => (spelling, "gray")) }
+}
 
 // Groups that share a stem become one. Otherwise that stem would have two meanings, and swapping it
 // for a synonym could change a ranking.
@@ -25,7 +30,7 @@ pub fn Synonyms.of(groups: [List<Text>]) -> Synonyms {
     }
   }
 
-  var synonyms = Synonyms { meanings: Map.of_pairs([("gray", "gray"), ("grey", "gray")]) }
+  var synonyms = Synonyms.built_in()
   for group in groups {
     for stem in group { synonyms.join(group[0], stem) }
   }
@@ -79,50 +84,42 @@ fn Synonyms.join(edit self, first: Str, second: Str) {
 }
 
 pub fn read(text: Str) -> Synonyms {
-  // Every entry is one word, which means the same as the first on its line.
+  // No line has just one entry. Every entry is one word, which means the same as the first on its
+  // line.
   claim if succeeds {
     every index, content in text.lines() {
-      groups.group_on(content, index + 1) returns found
-        and if found is some(group) {
-          every entry in group.entries {
-            entry is [word]
-              and group.entries[0] is [first]
-              and result.meaning(word.stem) == result.meaning(first.stem)
-          }
+      lists.entries_on(content, index + 1) returns entries
+        and entries.size != 1
+        and every entry in entries {
+          entry is [word]
+            and entries[0] is [first]
+            and result.meaning(word.stem) == result.meaning(first.stem)
         }
     }
   }
 
-  // Each line has all its checks before the next is read, so that the first mistake is reported.
-  var listed = List<List<Text>>()
-  for index, content in text.lines() {
-    invariant every earlier in 0..index {
-      groups.group_on(text.lines()[earlier], earlier + 1) returns found
-        and if found is some(group) {
-          any stems in listed { are_stems_of(stems, group) }
-        }
+  var groups = List<List<Text>>()
+  lists.each_line(text, (entries, line) => {
+    invariant every index in 0..line - 1 {
+      lists.entries_on(text.lines()[index], index + 1) returns earlier
+        and earlier.size != 1
+        and (earlier.is_empty() or any group in groups { are_stems_of(group, earlier) })
     }
 
-    if groups.group_on(content, index + 1) is some(group) { listed.push(stems_of(group)) }
-  }
-
-  Synonyms.of(listed)
-}
-
-fn stems_of(group: groups.Group) -> List<Text> {
-  claim if succeeds { are_stems_of(result, group) }
-
-  group.entries.map(entry => {
-    [word] = entry else {
-      phrase = entry.map(part => part.spelling).join(" ")
-      fail Problem { line: group.line, message: "a synonym has to be one word, not \"{phrase}\"" }
-    }
-
-    word.stem
+    lists.check_group(entries, line)
+    groups.push(stems_of(entries, line))
   })
+
+  Synonyms.of(groups)
 }
 
-spec fn are_stems_of(stems: [Text], group: groups.Group) -> Bool {
-  stems.size == group.entries.size
-    and every at, entry in group.entries { entry is [word] and word.stem == stems[at] }
+fn stems_of(entries: [Entry], line: Int) -> List<Text> {
+  claim if succeeds { are_stems_of(result, entries) }
+
+  entries.map(entry => lists.only_word(entry, "a synonym", line).stem)
+}
+
+spec fn are_stems_of(stems: [Text], entries: [Entry]) -> Bool {
+  stems.size == entries.size
+    and every at, entry in entries { entry is [word] and word.stem == stems[at] }
 }

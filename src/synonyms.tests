@@ -1,3 +1,5 @@
+import ./problem { Problem }
+
 test "the words on a line mean the same, and no others do" {
   synonyms = read("Backpack, knapsacks\nwallet, purse\n")
   expect synonyms.meaning("knapsack") == synonyms.meaning("backpack")

@@ -1,36 +1,50 @@
-// Reads the layout that the clerk's lists share: entries with commas between them. For synonyms and
-// nearby places, each line is a group of two or more.
+// Reads the layout that the clerk's lists of synonyms, nearby places and ignored words share: lines
+// of entries with commas between them, and comments.
 import csv
 import unicode
 import ./problem { Problem }
 import ./words { Word }
 
-pub data Group { line: Int, entries: List<List<Word>> }
+// The words between two commas.
+pub type Entry = List<Word>
 
-pub fn read(text: Str) -> List<Group> {
-  var groups = List<Group>()
+// Gives `handle` the entries and the number of each line but a comment or a blank one. It's called
+// before the next line is read, so that the earliest mistake is the one that's reported.
+pub fn each_line(text: Str, handle: fn(take List<Entry>, Int) fails Problem) {
   for index, content in text.lines() {
-    if group_on(content, index + 1) is some(group) { groups.push(group) }
+    entries = entries_on(content, index + 1)
+    if not entries.is_empty() { handle(entries, index + 1) }
   }
-
-  groups
 }
 
-// Returns none for a comment or a blank line.
-pub fn group_on(content: Str, line: Int) -> Group? {
-  entries = entries_on(content, line)
-  if entries.is_empty() { return none }
-  if entries.size == 1 {
+// A line of synonyms or of nearby places relates its entries, so it needs at least two.
+pub fn check_group(entries: [Entry], line: Int) {
+  if entries.size < 2 {
     fail Problem { line, message: "expected two or more entries, with commas between them" }
   }
 
   for entry in entries { check_has_words(entry, line) }
-
-  Group { line, entries }
 }
 
-// Returns the words of each entry on one line of a list. A comment or a blank line has no entries.
-pub fn entries_on(content: Str, line: Int) -> List<List<Word>> {
+// `subject` is what the message calls the entry, such as "a synonym".
+pub fn only_word(entry: Entry, subject: Str, line: Int) -> read Word {
+  check_has_words(entry, line)
+  if entry.size > 1 {
+    phrase = entry.map(part => part.spelling).join(" ")
+    fail Problem { line, message: "{subject} has to be one word, not \"{phrase}\"" }
+  }
+
+  entry[0]
+}
+
+fn check_has_words(entry: Entry, line: Int) {
+  if entry.is_empty() {
+    fail Problem { line, message: "an entry has no letters or digits" }
+  }
+}
+
+// A comment or a blank line has no entries.
+pub fn entries_on(content: Str, line: Int) -> List<Entry> {
   // What the clerk can't see, such as the byte-order mark of a file that was added to this one,
   // makes no difference to a comment.
   visible = unicode.split_where(content, c => unicode.is_default_ignorable(c)).join("")
@@ -50,12 +64,6 @@ pub fn entries_on(content: Str, line: Int) -> List<List<Word>> {
 
   // A spreadsheet pads its short rows with empty cells.
   rows.flatten().filter(cell => not cell.is_blank()).map(cell => words.split(cell))
-}
-
-pub fn check_has_words(entry: [Word], line: Int) {
-  if entry.is_empty() {
-    fail Problem { line, message: "an entry has no letters or digits" }
-  }
 }
 
 // A comment needs its space, since a line may begin with a place such as "#12 bus".
