@@ -67,7 +67,7 @@ These plurals are the same word as their singulars, in descriptions, in places a
 | has two or more letters, and ends in s | -es | dresses, lenses, buses |
 | is two letters, A to Z | -s | IDs, CDs, TVs |
 
-The last two rows leave out a few words that only look like such plurals, which src/words.stet lists.
+The last two rows leave out a few words that only look like such plurals, which src/stems.stet lists.
 So "glasses" stays apart from "glass", "cases" from "CAS", and "gas" from "GA". Spelling can't settle
 every word, and one that isn't listed may be taken for a shorter one, as "GPS" is for "GP" and "dense"
 for "den". All other plurals and spellings must be listed as synonyms, as in `scarf, scarves`,
@@ -288,7 +288,7 @@ several of the rules below:
 - Only tested: that descriptions are printed as they were typed, and that the reasons mention no ignored
   word.
 
-**Plurals and contractions** (src/plurals.stet)
+**Plurals and contractions** (src/stems.stet, src/stems_spec.stet)
 - Proved: a word with 'd, 'll, 'm, 're or 've added is the same word, even if it had such an ending
   already. So by the proof for synonyms, adding one changes no ranking, score or verdict.
 - Proved: each plural in the table above is the same word as its singular, for words with no

@@ -1,6 +1,7 @@
-// The proof that stems join the plurals in README.md's table to their singulars, and contractions
-// to their first words, and join no other words.
-part of words
+// The specification of stems, and the proofs that they join the plurals in README.md's table to
+// their singulars and contractions to their first words, keep model numbers apart, and join no
+// other words.
+part of stems
 
 // A plural of a form that's covered has the stem of its singular.
 pub proof fn plurals_share_a_stem(plural: Str, singular: Str) {
@@ -9,7 +10,7 @@ pub proof fn plurals_share_a_stem(plural: Str, singular: Str) {
 
   claim stem_of(plural) == stem_of(singular)
 
-  prove noun_in(plural) == plural and noun_in(singular) == singular
+  prove bare_word(plural) == plural and bare_word(singular) == singular
 
   plurals_share_a_plain_stem(plural, singular)
 }
@@ -27,24 +28,24 @@ pub proof fn contractions_share_a_stem(contraction: Str, word: Str, ending: Str)
 // Two words have the same stem only if the table leads from each of them to one spelling.
 pub proof fn other_words_stay_apart(one: Str, other: Str) {
   claim if stem_of(one) == stem_of(other) {
-    leads_to(noun_in(one), stem_of(one)) and leads_to(noun_in(other), stem_of(one))
+    leads_to(bare_word(one), stem_of(one)) and leads_to(bare_word(other), stem_of(one))
   }
 
-  leads_to_its_stem(noun_in(one))
+  leads_to_its_stem(bare_word(one))
 
   // The other word comes to the same stem by a chain of its own.
-  leads_to_its_stem(noun_in(other))
+  leads_to_its_stem(bare_word(other))
 }
 
 // A word with a digit, such as a model number, is the same as no other word but its possessive
 // and its contractions.
 pub proof fn model_numbers_stay_apart(model: Str, other: Str) {
-  require noun_in(model).any(byte => byte.is_digit())
+  require bare_word(model).any(byte => byte.is_digit())
 
-  claim (stem_of(model) == stem_of(other)) == (noun_in(model) == noun_in(other))
+  claim (stem_of(model) == stem_of(other)) == (bare_word(model) == bare_word(other))
 
   // A word with no digit can't come to this stem by losing its ending.
-  stems_gain_no_digit(noun_in(other))
+  stems_gain_no_digit(bare_word(other))
 }
 
 // README.md's table, a row at a time. It's for words with no digit.
@@ -84,7 +85,8 @@ spec fn leads_to(word: [u8], stem: [u8]) -> Bool {
     or (is_form_of(word, with_y) and leads_to(with_y, stem))
 }
 
-spec fn noun_in(spelling: Str) -> [u8] { drop_endings(spelling).replace("'", "") }
+// What's left without the endings of possessives and contractions, or any other apostrophe.
+spec fn bare_word(spelling: Str) -> [u8] { drop_endings(spelling).replace("'", "") }
 
 spec fn drop_endings(spelling: Str) -> Str {
   decreases spelling.size
@@ -99,7 +101,7 @@ spec fn is_among(word: [u8], list: Str) -> Bool {
 }
 
 // The rest restates `stem_of`, so that the lemmas needn't follow its loop.
-spec fn plain_stem(noun: [u8]) -> [u8] { drop_e(drop_se(drop_s(noun))) }
+spec fn plain_stem(bare: [u8]) -> [u8] { drop_e(drop_se(drop_s(bare))) }
 
 spec fn drop_s(word: [u8]) -> [u8] {
   if not word.ends_with("s") or word.size < 3 { return word }
@@ -135,20 +137,20 @@ proof fn plurals_share_a_plain_stem(plural: [u8], singular: [u8]) {
   claim plain_stem(plural) == plain_stem(singular)
 }
 
-proof fn leads_to_its_stem(noun: [u8]) {
-  decreases noun.size
+proof fn leads_to_its_stem(bare: [u8]) {
+  decreases bare.size
 
-  claim leads_to(noun, plain_stem(noun))
+  claim leads_to(bare, plain_stem(bare))
 
-  word = drop_s(noun)
+  word = drop_s(bare)
   if drop_se(word) != word { leads_to_its_stem(word[..word.size - 1]) }
 }
 
-proof fn stems_gain_no_digit(noun: [u8]) {
-  decreases noun.size
+proof fn stems_gain_no_digit(bare: [u8]) {
+  decreases bare.size
 
-  claim if plain_stem(noun).any(byte => byte.is_digit()) { noun.any(byte => byte.is_digit()) }
+  claim if plain_stem(bare).any(byte => byte.is_digit()) { bare.any(byte => byte.is_digit()) }
 
-  word = drop_s(noun)
+  word = drop_s(bare)
   if drop_se(word) != word { stems_gain_no_digit(word[..word.size - 1]) }
 }
