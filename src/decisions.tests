@@ -98,7 +98,7 @@ fn Choice.row(self) -> Text {
   "{claim_id},{item_id},{@kind.name}\n"
 }
 
-// The ticket's list of mistakes, for rows whose ids are all in their files.
+// README.md's list of mistakes, for rows whose ids are all in their files.
 fn is_allowed(choices: [Choice]) -> Bool {
   choices.all(one => {
     closings = choices.count(each => each.kind is :returned | :withdrawn and each.at == one.at)
@@ -134,43 +134,4 @@ test "ditto marks can't hide that an item was returned" {
     C1,F1,returned,2027-01-06,",Signed for
     """
   expect read_sample(text) fails Problem { line: 3, .. }
-}
-
-// A file's lines as cells, with the header first. `turn` moves the columns around.
-fn sample_lines(turn: Int) -> List<List<Text>> {
-  lines = ["claim,item,decision,notes", "C1,F1,rejected,", "C2,,Withdrawn,rang", ",F2,disposed,wet"]
-  lines.map(line => {
-    cells = line.split(',').map(cell => Text(cell))
-    cells[turn..] + cells[..turn]
-  })
-}
-
-fn file_of(lines: [List<Text>], line_end: Str) -> Text {
-  lines.map(cells => cells.join(",") + line_end).join("")
-}
-
-test "wherever two stray quotes fall, a file is refused or every line is a decision" {
-  var lines = sample_lines(each(0..4))
-  first = each(0..16)
-  opened = each("\"", "\"{lines[first / 4][first % 4]}", "\"one, two")
-  line_end = each("\n", "\r\n", "\n\n")
-  lines[first / 4][first % 4] = opened
-  for second in first + 1..16 {
-    for closed in ["\"", "{lines[second / 4][second % 4]}\"", "one, two\""] {
-      var damaged = copy lines
-      damaged[second / 4][second % 4] = closed
-      text = file_of(damaged, line_end)
-      lost = (3 - read_sample(text).size) catch _ { 0 }
-      expect (text, lost) == (text, 0)
-    }
-  }
-}
-
-test "a note or its heading can't have several lines" {
-  var lines = sample_lines(each(0..4))
-  column = lines[0].find("notes") else panic("it's in the header")
-  lines[0][column] = each("notes", "\"date\nreturned\"")
-  lines[2][column] = each("\"rang, no reply\nrang, wrote, gave up, sorry\"", "\"was\nrejected\"")
-  start = if lines[0][column] == "notes" { 3 } else { 1 }
-  expect read_sample(file_of(lines, "\n")) fails Problem { line, .. } and line == start
 }

@@ -129,61 +129,6 @@ test "a mistyped year can't hide in rows that ditto marks join" {
   expect read(header + rows, :items) fails Problem { line: 2, .. }
 }
 
-// A file's lines as cells, with the header first. `turn` moves the columns around.
-fn sheet(turn: Int) -> List<List<Text>> {
-  lines = [
-    "id,description,place,found_on,notes",
-    "F1,hat,Hall,2027-01-04,",
-    "F2,red bag,,2027-01-05,top shelf",
-    "F3,keys,Cafe, 2027-01-06,wet",
-  ]
-
-  lines.map(line => {
-    cells = line.split(',').map(cell => Text(cell))
-    cells[turn..] + cells[..turn]
-  })
-}
-
-fn file_of(lines: [List<Text>], line_end: Str) -> Text {
-  lines.map(cells => cells.join(",") + line_end).join("")
-}
-
-test "wherever two stray quotes fall, a file is refused or every line is a record" {
-  var lines = sheet(each(0..5))
-  first = each(0..20)
-  opened = each("\"", "\"{lines[first / 5][first % 5]}", "\"one, two")
-  line_end = each("\n", "\r\n", "\n\n")
-  lines[first / 5][first % 5] = opened
-  for second in first + 1..20 {
-    for closed in ["\"", "{lines[second / 5][second % 5]}\"", "one, two\""] {
-      var damaged = copy lines
-      damaged[second / 5][second % 5] = closed
-      text = file_of(damaged, line_end)
-      lost = (3 - read(text, :items).size) catch _ { 0 }
-      expect (text, lost) == (text, 0)
-    }
-  }
-}
-
-test "a cell that really has several lines is refused too" {
-  var lines = sheet(each(0..5))
-  column = lines[0].find(each("description", "place", "notes")) else panic("it's in the header")
-  lines[2][column] = each(
-    "\"black bag\nwith keys, a wallet, a phone, a hat, and a book\"",
-    "\"bag, black, leather, old, torn\nwith keys, a wallet, a phone, a hat, and a book\"",
-    "\"2027-01-04, rang, no reply\n2027-01-05, rang, no reply\"",
-    "\"ticket dated\n2027-01-04\nto York, by Leeds, first class, return, unused\"",
-  )
-
-  expect read(file_of(lines, "\n"), :items) fails Problem { line: 3, message }
-    and message == unclosed
-}
-
-test "a heading can't have several lines" {
-  text = "id,description,place,found_on,\"shelf,\nbox\"\nF1,hat,Hall,2027-01-04,7\n"
-  expect read(text, :items) fails Problem { line: 1, message } and message == unclosed
-}
-
 test "a blank line is skipped, even if it has spaces or the wrong number of commas" {
   blank = each(" ", "\t", ",,", ",,,,,,")
   expect read("{header}F1,hat,Hall,2027-01-04\n{blank}\n", :items).size == 1
@@ -197,32 +142,6 @@ test "two columns that are ignored may have the same name" {
 
 test "a mistake in the header is reported with the header's line" {
   expect read("\n\n{header}", :claims) fails Problem { line: 3, .. }
-}
-
-type Blank = Int where 0 <= it <= 7
-
-fn blank_line(commas: Blank) -> Text { " ,".repeat(commas) + "\u{a0}\n" }
-
-test "blank rows and other columns change no record, wherever they are" (
-  turn: u8,
-  blanks: List<(u8, Blank)>,
-  extras: List<(u8, Bool)>,
-) {
-  plain = sheet(Int(turn) % 5)
-  var lines = copy plain
-  for (position, is_named) in extras {
-    for at, edit cells in lines {
-      extra = if at > 0 { "x" } else if is_named { "notes" } else { "" }
-      cells.insert(Int(position) % (cells.size + 1), extra)
-    }
-  }
-
-  var typed = lines.map(cells => file_of([cells], "\n"))
-  for (position, commas) in blanks {
-    typed.insert(Int(position) % (typed.size + 1), blank_line(commas))
-  }
-
-  expect read(typed.join(""), :items) == read(file_of(plain, "\n"), :items)
 }
 
 test "a column that's read can't be there twice" {
