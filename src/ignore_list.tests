@@ -32,15 +32,3 @@ test "an entry with no word is refused" {
     message: "an entry has no letters or digits",
   }
 }
-
-test "the first mistake is the one that's reported" {
-  mistakes = ["this morning", "???", "\"left"]
-  expect read("think\n{each(mistakes)}\n{each(mistakes)}\n") fails Problem { line: 2, .. }
-}
-
-test "a file whose lines end in CR alone is refused" {
-  expect read("{each("think", "# Chatter")}\rleft\r") fails Problem {
-    line: 1,
-    message: "a CR isn't followed by an LF",
-  }
-}

@@ -35,15 +35,6 @@ test "a line that isn't a group is refused" {
   }
 }
 
-test "a comment can't hide the lines after it, in a file whose lines end in CR alone" {
-  expect each(File.all).read("# Synonyms\rbag, sack\r") fails Problem {
-    line: 1,
-    message: "a CR isn't followed by an LF",
-  }
-
-  expect "{sizes("# Synonyms\r\nbag, sack\r\n# The end\r")}" == "[[1, 1]]"
-}
-
 test "a comment is still one when two saved lists are joined" {
   expect "{sizes("\u{feff}wallet, billfold\n\u{feff}# purse, handbag\n")}" == "[[1, 1]]"
 }
@@ -73,24 +64,38 @@ test "any other # is accepted" {
   expect each(File.all).read("{line}{each("", "\n", "\r\n")}") succeeds
 }
 
-test "a comment isn't blamed for lines that end in CR alone" {
-  expect each(File.all).read("bag, sack\r# Hats\rhat, cap\r") fails Problem {
+test "lines that end in CR alone are refused, and a comment neither hides that nor is blamed" {
+  text = each(
+    "think\rleft\r",
+    "# Chatter\rleft\r",
+    "# Synonyms\rbag, sack\r",
+    "bag, sack\r# Hats\rhat, cap\r",
+  )
+
+  expect each(File.all).read(text) fails Problem {
     line: 1,
     message: "a CR isn't followed by an LF",
   }
 }
 
+test "a last comment may end in CR alone, since it hides nothing" {
+  expect "{sizes("# Synonyms\r\nbag, sack\r\n# The end\r")}" == "[[1, 1]]"
+}
+
 // A line of a list, and whether it's a mistake in each of the three.
-table Line | typed: Str           | in_synonyms: Bool | in_nearby: Bool | in_ignore: Bool {
-  blank    | " ,"                 | false             | false           | false
-  comment  | "# ???"              | false             | false           | false
-  words    | "bag, sack"          | false             | false           | false
-  phrase   | "cell phone, mobile" | true              | false           | true
-  alone    | "bag"                | true              | true            | false
-  no_word  | "???, bag"           | true              | true            | true
-  quote    | "bag, \"sack"        | true              | true            | true
-  lone_cr  | "# Bags\rbag, sack"  | true              | true            | true
-  remark   | "bag, sack, # old"   | true              | true            | true
+table Line    | typed: Str           | in_synonyms: Bool | in_nearby: Bool | in_ignore: Bool {
+  blank       | " ,"                 | false             | false           | false
+  comment     | "# ???"              | false             | false           | false
+  words       | "bag, sack"          | false             | false           | false
+  phrase      | "cell phone, mobile" | true              | false           | true
+  alone       | "bag"                | true              | true            | false
+  no_word     | "???, bag"           | true              | true            | true
+  quote       | "bag, \"sack"        | true              | true            | true
+  lone_phrase | "this morning"       | true              | true            | true
+  lone_marks  | "???"                | true              | true            | true
+  lone_quote  | "\"left"             | true              | true            | true
+  lone_cr     | "# Bags\rbag, sack"  | true              | true            | true
+  remark      | "bag, sack, # old"   | true              | true            | true
 }
 
 fn File.refuses(self, line: Line) -> Bool {
@@ -101,12 +106,20 @@ fn File.refuses(self, line: Line) -> Bool {
   }
 }
 
+// The message for a list that has just this line, or none if that's accepted.
+fn File.message_for(self, line: Line) -> Text? {
+  @read(line.typed) catch e { return e.message }
+  none
+}
+
 test "any three lines are read, or refused at the earliest that has a mistake" {
   file = each(File.all)
   lines = List.filled_by(3, _ => each(Line.all))
   text = lines.map(line => Text(line.typed)).join("\n")
   if lines.find_where(line => file.refuses(line)) is some(index) {
-    expect file.read(text) fails Problem { line, .. } and line == index + 1
+    expect file.read(text) fails Problem { line, message }
+      and line == index + 1
+      and message == file.message_for(lines[index])
   } else {
     expect file.read(text) succeeds
   }

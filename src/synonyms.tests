@@ -14,13 +14,6 @@ test "a phrase is refused" {
   }
 }
 
-test "a phrase is reported before a later line's mistake" {
-  expect read("cell phone, mobile\n{each("???, bag", "bag", "???, bag\nbag")}\n") fails Problem {
-    line: 1,
-    message: "a synonym has to be one word, not \"cell phone\"",
-  }
-}
-
 type Stem = a | b | c | d | e | f
 
 test "two stems mean the same just when a chain of groups links them" (
