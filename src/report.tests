@@ -1,33 +1,5 @@
-import ./ignore_list
-import ./places
-import ./records
-import ./synonyms
-
-fn report_on(
-  claims: [Str],
-  items: [Str],
-  top: Top = 3,
-  listed: Str = "backpack, knapsack",
-  near: Str = "Hall, Cafe",
-  decided: Str? = none,
-  ignored: Str = "",
-) -> Text {
-  known = synonyms.read(listed)
-  lost = records.read("id,description,place,lost_on\n{claims.join("\n")}", :claims)
-  found = records.read("id,description,place,found_on\n{items.join("\n")}", :items)
-  inputs = Inputs {
-    claims: lost,
-    items: found,
-    synonyms: known,
-    ignored: ignore_list.read(ignored),
-    nearby: places.read(near, known),
-    decisions: decided.map(rows => decisions.read("claim,item,decision\n{rows}", lost, found)),
-  }
-
-  var output = List<u8>()
-  write(inputs, 10, top, bytes => output.extend(bytes))
-  output.utf8_lossy()
-}
+// The report's layout, and the wording of each verdict.
+import ./sample_reports { report_on, report_on_pair, report_on_places }
 
 test "each item is listed with the reasons for its score" {
   items = [
@@ -124,11 +96,6 @@ test "a scarf isn't matched to a hat" {
     """
 }
 
-// Reports on one claim and one item, which have the same place and day.
-fn report_on_pair(lost: Str, found: Str) -> Text {
-  report_on(["C1,{lost},Hall,2027-01-04"], ["F1,{found},Hall,2027-01-04"])
-}
-
 test "a claim is held if each side names a thing that the other doesn't" {
   (lost, found, score) = each(
     ("ladies black gloves", "ladies black umbrella", 76),
@@ -193,99 +160,6 @@ test "a noun and its plural are a perfect match" {
   reason = "description 60: both say {lost.lower_ascii()} = {found.lower_ascii()}\n"
   expect report_on_pair(lost, found)
     .contains("  MATCH: F1\n  1. F1, score 100: {found}\n       {reason}")
-}
-
-test "unknown and N/A aren't places, but a longer name is" {
-  claims = [
-    "C1,black wallet,unknown,2027-01-04",
-    "C2,red scarf,N/A,2027-01-04",
-    "C3,blue hat,Hall,2027-01-04",
-    "C4,green coat,unknown pleasures bar,2027-01-04",
-  ]
-
-  items = [
-    "F1,black wallet,Unknown,2027-03-01",
-    "F2,red scarf,Hall,2027-01-04",
-    "F3,blue hat,n/a,2027-01-04",
-    "F4,green coat,Unknown Pleasures bar,2027-01-04",
-  ]
-
-  expect report_on(claims, items) == """
-    Claim C1: black wallet (lost 2027-01-04)
-      REVIEW: the best item, F1, is a poor fit
-      1. F1, score 60: black wallet
-           description 60: both say black, wallet
-           place 0: where it was found isn't known
-           date 0: found 2027-03-01, 56 days later
-
-    Claim C2: red scarf (lost 2027-01-04)
-      MATCH: F2
-      1. F2, score 75: red scarf
-           description 60: both say red, scarf
-           place 0: found at Hall, but the claim gives no place
-           date 15: found 2027-01-04, the same day
-
-    Claim C3: blue hat (lost 2027-01-04 at Hall)
-      MATCH: F3
-      1. F3, score 75: blue hat
-           description 60: both say blue, hat
-           place 0: where it was found isn't known
-           date 15: found 2027-01-04, the same day
-
-    Claim C4: green coat (lost 2027-01-04 at unknown pleasures bar)
-      MATCH: F4
-      1. F4, score 100: green coat
-           description 60: both say green, coat
-           place 25: found at Unknown Pleasures bar, the same place
-           date 15: found 2027-01-04, the same day
-
-    4 claims: 3 matched, 1 held for review, 0 with no match
-
-    """
-}
-
-test "a synonym of unknown isn't a place, even if the nearby list names it" {
-  claims = ["C1,black wallet,unsure,2027-01-04"]
-
-  items = ["F1,black wallet,Hall,2027-01-04", "F2,black wallet,unsure,2027-01-04"]
-
-  expect report_on(claims, items, listed: "unknown, unsure", near: "Hall, unknown") == """
-    Claim C1: black wallet (lost 2027-01-04)
-      REVIEW: the top 2 items are within 10 points
-      1. F1, score 75: black wallet
-           description 60: both say black, wallet
-           place 0: found at Hall, but the claim gives no place
-           date 15: found 2027-01-04, the same day
-      2. F2, score 75: black wallet
-           description 60: both say black, wallet
-           place 0: where it was found isn't known
-           date 15: found 2027-01-04, the same day
-
-    1 claim: 0 matched, 1 held for review, 0 with no match
-
-    """
-}
-
-fn report_on_places(lost: Str, found: Str) -> Text {
-  report_on(
-    ["C1,hat,{lost},2027-01-04"],
-    ["F1,hat,{found},2027-01-04"],
-    listed: "unsure, unknown",
-    near: "Hall, unknown, N/A",
-  )
-}
-
-test "however an unknown place is typed, the report is that of a blank one" {
-  names = ["unknown", "UNKNOWN?", "(Unknowns)", "unsure", "N/A", "n.a.", "n / a", "?"]
-  name = each(names)
-  for other in names {
-    expect report_on_places(name, other) == report_on_places("", "")
-  }
-
-  for other in ["", "Hall", "Yard", "Unknown Pleasures bar"] {
-    expect report_on_places(name, other) == report_on_places("", other)
-    expect report_on_places(other, name) == report_on_places(other, "")
-  }
 }
 
 test "a claim that names no thing is held, and such items are listed" {
@@ -899,31 +773,6 @@ test "a gray scarf is matched to a grey one" {
       2. F1, score 78: Scarf
            description 48: both say scarf; only the claim says gray
            place 15: found at Gate #2, near #12 bus
-           date 15: found 2027-01-04, the same day
-
-    1 claim: 1 matched, 0 held for review, 0 with no match
-
-    """
-}
-
-test "lines of synonyms that share a word are joined, but lines of nearby places aren't" {
-  claims = ["C1,Blue backpack,Hall,2027-01-04"]
-  items = [
-    "F1,Blue backpack,Hall,2027-01-03",
-    "F2,Blue rucksack,Yard,2027-01-04",
-    "F3,Blue rucksack,Cafe,2027-01-04",
-  ]
-  listed = "backpack, knapsack\nrucksack, knapsack\n"
-  expect report_on(claims, items, listed: listed, near: "Hall, Cafe\nCafe, Yard\n") == """
-    Claim C1: Blue backpack (lost 2027-01-04 at Hall)
-      MATCH: F3
-      1. F3, score 90: Blue rucksack
-           description 60: both say blue, backpack = rucksack
-           place 15: found at Cafe, near Hall
-           date 15: found 2027-01-04, the same day
-      2. F2, score 75: Blue rucksack
-           description 60: both say blue, backpack = rucksack
-           place 0: found at Yard, not near Hall
            date 15: found 2027-01-04, the same day
 
     1 claim: 1 matched, 0 held for review, 0 with no match
