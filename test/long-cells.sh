@@ -29,3 +29,6 @@ records lost_on 1 "" "$long" > claims.csv
 check "a claim's place"
 records lost_on 1 "$long" "" > claims.csv
 check "a claim's description"
+
+# That description fits every umbrella equally badly.
+grep -qx '  REVIEW: the top 500 items are within 10 points' report

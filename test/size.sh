@@ -42,17 +42,3 @@ awk -v endings="'d've" 'BEGIN {
 }' > claims.csv
 timeout 60 "$PROGRAM" --found found.csv --claims claims.csv > report
 grep -q '^  1\. 0, score 100: ' report
-
-# Nor must a letter that was pasted in as a description. It fits every umbrella equally badly, so
-# they're all listed with their reasons.
-awk 'BEGIN {
-  printf "id,description,place,lost_on\nC1,umbrella"
-  for (n = 0; n < 8000; n++) printf " word%d", n
-  print ",,2027-01-01"
-}' > claims.csv
-awk 'BEGIN {
-  print "id,description,place,found_on"
-  for (n = 0; n < 500; n++) print n ",black umbrella,Hall,2027-01-01"
-}' > found.csv
-timeout 20 "$PROGRAM" --found found.csv --claims claims.csv > report
-grep -qx '  REVIEW: the top 500 items are within 10 points' report
