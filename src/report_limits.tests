@@ -93,3 +93,32 @@ test "a vague claim can beat a detailed one, no loss is too old, and not known i
 
     """
 }
+
+test "an amount with a comma isn't the same as one without" {
+  expect report_on_pair("\"£1,000 cash\"", "£1000 cash")
+    .contains("only the claim says 1, 000; only the item says 1000\n")
+}
+
+test "an unknown color, or a name that looks like a color or a filler, leaves a match" {
+  (lost, found) = each(
+    ("Burgundy wallet", "Green wallet"),
+    ("Passport of Sarah Brown", "Passport of Sarah Jones"),
+    ("Passport of Nguyen Thi Lan", "Passport of Nguyen Van Lan"),
+  )
+
+  expect report_on_pair(lost, found).lines()[1] == "  MATCH: F1"
+}
+
+test "a synonym or an ignored word can reach further than was meant" {
+  (lost, found, listed, ignored) = each(
+    ("Blue Levi's jeans", "Blue Levi's jacket", "denim, jeans", ""),
+    ("Brown Coach handbag", "Brown Gucci handbag", "train, coach", "train"),
+    ("SOS bracelet", "Charm bracelet", "", "so"),
+  )
+
+  claims = ["C1,{lost},Hall,2027-01-04"]
+  items = ["F1,{found},Hall,2027-01-04"]
+  expect report_on(claims, items).lines()[1]
+    == "  REVIEW: the best item, F1, may be a different thing"
+  expect report_on(claims, items, listed: listed, ignored: ignored).lines()[1] == "  MATCH: F1"
+}
