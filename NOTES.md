@@ -33,7 +33,7 @@
 - An option that's given twice is refused, so that no file is silently left out.
 - The decisions file needs its header even if it has no rows, and is checked after the other five.
 - The message for a clash between two decisions names the earlier one's line.
-- A word's repeats and the order of words don't count in a description, but they do in a place's name.
+- A word's repeats don't count in a description. In a place's name they do, and so does word order.
 - Synonyms apply to the words of a place's name too. An entry of several words is refused, since
   phrases that overlap ("cell phone", "phone case") could let a swap change a ranking. "T-shirt" and
   "US$" are each two words, so they can't be listed as synonyms or ignored.
