@@ -272,7 +272,8 @@ they're listed as synonyms. A possessive is still its noun, so "PS4's" is "PS4".
 ## Limits
 **Words alone can't always tell what an object is.**
 - Extra things on just one side don't stop a match, so "black phone" is matched to "black phone charger".
-  Extra things on both sides hold some true matches, such as "wallet with cards" and "wallet with cash".
+  Extra things on both sides send some true matches to review, such as "wallet with cards" and "wallet
+  with cash".
 - Word order doesn't count in a description, so "black bag with red strap" is matched to "red bag with
   black strap".
 - Clashing details don't stop a match, so "small leather wallet" is matched to "large plastic wallet".
@@ -359,8 +360,9 @@ These rules are proved in src/ranking.stet, src/decided.stet, src/office.stet an
   equal scores in file order.
 - One person's rejections never change anyone else's ranking, and nor does the order of the decisions. A
   rejection can change another's verdict, by ending a contest.
-- Each open claim gets the verdict that the table above gives it. So in a match, no other item that's
-  left is within the margin, and the two descriptions don't each name a thing that the other doesn't.
+- Each open claim gets the verdict that the table under Verdicts gives it. So in a match, no other item
+  that's left is within the margin, and the two descriptions don't each name a thing that the other
+  doesn't.
 - A claim that names no thing is held for review, and never gets NO MATCH. The list of items that name no
   thing has all of those that haven't gone and no others, each once and in file order.
 - A near tie counts just the items within the margin of the best. A contested item's rivals are just the
@@ -414,8 +416,8 @@ ignored word.
 These rules are proved in src/stems.stet and src/stems_spec.stet.
 - A word with 'd, 'll, 'm, 're or 've added is the same word, even if it had such an ending already. So
   by the proof for synonyms, adding one changes no ranking, score or verdict.
-- Each plural in the table above is the same word as its singular, for words with no apostrophe or digit,
-  and apart from the listed look-alikes.
+- Each plural in the table under Plurals is the same word as its singular, for words with no apostrophe
+  or digit, and apart from the listed look-alikes.
 - Leaving aside those endings, possessives and apostrophes, a word with one of the digits 0 to 9 is the
   same word as no other spelling.
 - Leaving the same things aside, two spellings are the same word only if a chain of the table's rows
